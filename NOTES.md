@@ -1,0 +1,15 @@
+# Notes
+
+## Open questions about the spec
+- **Do parts that were taken or lent one by one "agree"?** We say yes: once every part of a whole has the same status, the whole is listed as one entry. The map still remembers each operation, so that a refusal points to the right one and each loan is returned by its own path.
+- **May a part be refilled when nothing in it is missing?** We say no, since that's a second check-in, or an overwrite that would lose a resource. A whole that's only partly missing may be refilled in one call.
+- **What does a refusal point to when no earlier operation is in the way?** That's so for an unknown path, a refill with nothing missing, and a return with nothing lent. We report these as a `Mistake`, apart from a `Refusal`, which always has a cause.
+- **Which loan does a return by path end, if that path has several shared ones?** The newest, unless the caller gives a loan's number.
+
+## Rules that must always hold
+1. I can take a whole only when all its parts are present and none is lent.
+2. An exclusive loan never overlaps another loan, and nothing is ever both lent and missing.
+3. What happens to one part never blocks or changes its siblings.
+4. Once I've refilled every missing part, I can use the whole again.
+5. A refusal changes nothing, and points to an earlier operation that's still in the way, on that part, an ancestor or a descendant.
+6. A value is shown in parts only where they differ, and as one again when they agree.

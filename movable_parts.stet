@@ -1,0 +1,4 @@
+// Tracks which parts of a structured value are present, taken or lent out, and explains why a part
+// can't be used.
+
+pub module
