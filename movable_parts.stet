@@ -2,3 +2,8 @@
 // can't be used.
 
 pub module
+
+import ./core/shape
+
+pub type Shape = shape.Shape
+pub type RepeatedName = shape.RepeatedName

@@ -1,0 +1,39 @@
+// The named parts of a value, and the parts of those.
+
+// A shape never changes, so its copies share their memory. A shape that's made of a few others,
+// each used many times, is as small as its description, however many parts it has in all.
+pub type Shape { pub readonly parts: Frozen<Map<Text, Shape>> }
+
+// Two parts of one shape were given the same name, so a path couldn't tell them apart.
+pub data RepeatedName { name: Text }
+
+RepeatedName is Shown {
+  fn text(self) -> Text { "two parts are named {@name}" }
+}
+
+// The shape of something that has no parts.
+pub fn Shape.solid() -> Shape { Shape { parts: Frozen.of(Map()) } }
+
+// The shape of something whose parts are all solid.
+pub fn Shape.of(names: [Text]) -> Shape fails RepeatedName {
+  solid = Shape.solid()
+  Shape.nested(names.map(name => (name, solid)))
+}
+
+// The shape of something whose parts have shapes of their own.
+pub fn Shape.nested(parts: [(Text, Shape)]) -> Shape fails RepeatedName {
+  var by_name = Map<Text, Shape>()
+  for (name, shape) in parts {
+    if by_name.put(name, shape) is not none { fail RepeatedName { name } }
+  }
+
+  Shape { parts: Frozen.of(by_name) }
+}
+
+// Returns the shape of the part at a path. The empty path is the whole.
+pub fn Shape.part(self, path: [Text]) -> read Shape? {
+  from self
+
+  if path.is_empty() { return self }
+  (try @parts.get(path[0])).part(path[1..])
+}
