@@ -1,0 +1,60 @@
+// A tree of marks on nested paths. A mark on a whole stands for all of its parts.
+//
+// The tree has a node only where there's a mark, or on the way to one. So a whole is expanded only
+// while something marks its parts separately, and any branch that exists leads to a mark.
+
+import ./shape { Shape }
+
+pub type Marks<Mark: Owned + Copy> { here: List<Mark>, parts: Map<Text, Marks<Mark>> }
+
+pub fn Marks.new() -> Marks<Mark> { Marks { here: [], parts: Map() } }
+
+pub fn Marks.is_empty(self) -> Bool { @here.is_empty() and @parts.is_empty() }
+
+// Returns the marks that are on exactly this path, oldest first.
+pub fn Marks.on(self, path: [Text]) -> [Mark] {
+  from self
+
+  if path.is_empty() { return @here }
+  part = @parts.get(path[0]) else return []
+  part.on(path[1..])
+}
+
+// Returns a marked path that is this one, an ancestor or a descendant, if there is any. Nothing
+// above the result is marked.
+pub fn Marks.find_overlap(self, path: [Text]) -> List<Text>? {
+  if not @here.is_empty() { return [] }
+  if @parts.is_empty() { return none }
+
+  // Once the path has ended, any branch will do.
+  (name, rest) = if path.is_empty() { (@parts.key_at(0), path) } else { (path[0], path[1..]) }
+  var found = try (try @parts.get(name)).find_overlap(rest)
+  found.insert(0, name)
+  found
+}
+
+pub fn Marks.add(edit self, path: [Text], take mark: Mark) {
+  if path.is_empty() { return @here.push(mark) }
+  @parts.get_or_insert(path[0], Marks.new()).add(path[1..], mark)
+}
+
+// Unmarks the part at a path and all that's in it. A mark on an ancestor moves down to that
+// ancestor's other parts. The path has to be one of the shape's.
+pub fn Marks.clear(edit self, path: [Text], shape: Shape) {
+  if path.is_empty() {
+    self = Marks.new()
+    return
+  }
+
+  if not @here.is_empty() { @expand(shape) }
+  edit part = @parts.get(path[0]) else return
+  part.clear(path[1..], shape.parts.value[path[0]])
+  if part.is_empty() { @parts.swap_remove(path[0]) }
+}
+
+// Replaces the marks on a whole with the same marks on each of its parts.
+fn Marks.expand(edit self, shape: Shape) {
+  var parts = Map<Text, Marks<Mark>>()
+  for name, _ in shape.parts.value { parts[name] = Marks { here: @here, parts: Map() } }
+  self = Marks { here: [], parts }
+}
