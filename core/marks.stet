@@ -3,7 +3,7 @@
 // The tree has a node only where there's a mark, or on the way to one. So a whole is expanded only
 // while something marks its parts separately, and any branch that exists leads to a mark.
 
-import ./shape { Shape }
+import ./shape { Parts }
 
 pub type Marks<Mark: Owned + Copy> { here: List<Mark>, parts: Map<Text, Marks<Mark>> }
 
@@ -39,22 +39,22 @@ pub fn Marks.add(edit self, path: [Text], take mark: Mark) {
 }
 
 // Unmarks the part at a path and all that's in it. A mark on an ancestor moves down to that
-// ancestor's other parts. The path has to be one of the shape's.
-pub fn Marks.clear(edit self, path: [Text], shape: Shape) {
+// ancestor's other parts. `declared` is the parts of this whole, and has to include the path.
+pub fn Marks.clear(edit self, path: [Text], declared: Parts) {
   if path.is_empty() {
     self = Marks.new()
     return
   }
 
-  if not @here.is_empty() { @expand(shape) }
+  if not @here.is_empty() { @expand(declared) }
   edit part = @parts.get(path[0]) else return
-  part.clear(path[1..], shape.parts.value[path[0]])
+  part.clear(path[1..], declared[path[0]].parts.value)
   if part.is_empty() { @parts.swap_remove(path[0]) }
 }
 
 // Replaces the marks on a whole with the same marks on each of its parts.
-fn Marks.expand(edit self, shape: Shape) {
+fn Marks.expand(edit self, declared: Parts) {
   var parts = Map<Text, Marks<Mark>>()
-  for name, _ in shape.parts.value { parts[name] = Marks { here: @here, parts: Map() } }
+  for name, _ in declared { parts[name] = Marks { here: @here, parts: Map() } }
   self = Marks { here: [], parts }
 }

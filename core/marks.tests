@@ -1,5 +1,7 @@
-fn car() -> Shape {
-  Shape.nested([("engine", Shape.of(["piston", "valve"])), ("radio", Shape.solid())])
+import ./shape { Shape }
+
+fn car() -> Parts {
+  Map.of_pairs([("engine", Shape.of(["piston", "valve"])), ("radio", Shape.solid())])
 }
 
 test "a mark overlaps its ancestors and descendants, but not its siblings" {

@@ -2,7 +2,9 @@
 
 // A shape never changes, so its copies share their memory. A shape that's made of a few others,
 // each used many times, is as small as its description, however many parts it has in all.
-pub type Shape { pub readonly parts: Frozen<Map<Text, Shape>> }
+pub type Shape { pub readonly parts: Frozen<Parts> }
+
+pub type Parts = Map<Text, Shape>
 
 // Two parts of one shape were given the same name, so a path couldn't tell them apart.
 pub data RepeatedName { name: Text }
@@ -30,10 +32,11 @@ pub fn Shape.nested(parts: [(Text, Shape)]) -> Shape fails RepeatedName {
   Shape { parts: Frozen.of(by_name) }
 }
 
-// Returns the shape of the part at a path. The empty path is the whole.
-pub fn Shape.part(self, path: [Text]) -> read Shape? {
-  from self
+// Follows a path down from some parts, and returns the parts of what it names. Returns none if it
+// names nothing.
+pub fn parts_at(parts: Parts, path: [Text]) -> read Parts? {
+  from parts
 
-  if path.is_empty() { return self }
-  (try @parts.get(path[0])).part(path[1..])
+  if path.is_empty() { return parts }
+  parts_at((try parts.get(path[0])).parts.value, path[1..])
 }

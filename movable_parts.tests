@@ -1,0 +1,104 @@
+// A map with one value, whose operations are tagged with line numbers.
+fn garage() -> PartMap<Int> {
+  engine = Shape.of(["piston", "valve"])
+  wheels = Shape.of(["front", "back"])
+  car = Shape.nested([("engine", engine), ("wheels", wheels), ("radio", Shape.solid())])
+  var parts = PartMap<Int>.new()
+  parts.declare("car", car, 10)
+  parts
+}
+
+fn at(dotted: Str) -> List<Text> { dotted.split('.').map(name => Text(name)) }
+
+// Returns the message that a call fails with.
+fn outcome<E: Shown>(call: fn() fails E) -> Text {
+  call() catch e { return "{e}" }
+  "ok"
+}
+
+test "a missing part blocks its ancestors and descendants, but not its siblings" {
+  var parts = garage()
+  parts.take(at("car.engine"), 20)
+  expect outcome(() => parts.take(at("car"), 30)) == "can't take car: car.engine was taken (20)"
+  expect outcome(() => parts.take(at("car.engine.valve"), 30))
+    == "can't take car.engine.valve: car.engine was taken (20)"
+
+  parts.take(at("car.radio"), 30)
+}
+
+test "a refusal holds the earlier operation" {
+  var parts = garage()
+  parts.take(at("car.radio"), 20)
+  expect parts.take(at("car"), 30) fails Refusal {
+    action: :take,
+    path: ["car"],
+    cause: Operation { number: 2, action: :take, path: ["car", "radio"], tag: 20 },
+    held: ["car", "radio"],
+  }
+}
+
+test "a whole that was taken is usable once each of its parts is refilled" {
+  var parts = garage()
+  parts.take(at("car"), 20)
+  for path in ["car.engine.piston", "car.wheels", "car.radio"] { parts.refill(at(path)) }
+  expect outcome(() => parts.take(at("car"), 30))
+    == "can't take car: car was taken (20), and car.engine.valve is still missing"
+
+  parts.refill(at("car.engine.valve"))
+  expect parts.taken.is_empty()
+  parts.take(at("car"), 30)
+}
+
+test "refilling a whole refills whichever parts were missing" {
+  var parts = garage()
+  parts.take(at("car.engine.valve"), 20)
+  parts.take(at("car.wheels"), 30)
+  parts.refill(at("car"))
+  parts.take(at("car"), 40)
+}
+
+test "a take that has been undone isn't blamed" {
+  var parts = garage()
+  parts.take(at("car"), 20)
+  parts.refill(at("car.radio"))
+  parts.take(at("car.radio"), 30)
+  expect parts.take(at("car.radio"), 40) fails Refusal { cause: Operation { tag: 30, .. }, .. }
+  expect parts.take(at("car.wheels"), 40) fails Refusal { cause: Operation { tag: 20, .. }, .. }
+}
+
+test "a name can't be declared twice" {
+  var parts = garage()
+  expect outcome(() => parts.declare("car", Shape.solid(), 20))
+    == "can't declare car: car was declared (10)"
+
+  expect parts.has(at("car.radio"))
+}
+
+test "a request that makes no sense is a mistake" {
+  var parts = garage()
+  expect outcome(() => parts.take([], 20)) == "a path has to start with the name of a value"
+  expect outcome(() => parts.take(at("van"), 20)) == "van isn't a declared value or part"
+  expect parts.refill(at("car.radio.dial")) fails Mistake.unknown_path(["car", "radio", "dial"])
+  expect outcome(() => parts.refill(at("car"))) == "can't refill car: nothing in it is missing"
+}
+
+data Span { line: Int, column: Int }
+
+test "a tag can be a type of the caller's, and a copy of a map goes its own way" {
+  var parts = PartMap<Span>.new()
+  parts.declare("file", Shape.solid(), Span { line: 1, column: 5 })
+  var branch = copy parts
+  branch.take(["file"], Span { line: 2, column: 9 })
+  parts.take(["file"], Span { line: 4, column: 9 })
+  expect branch.take(["file"], Span { line: 3, column: 1 }) fails Refusal {
+    cause: Operation { tag: Span { line: 2, .. }, .. },
+    ..,
+  }
+}
+
+test "different paths never print alike" {
+  expect path_text(["car", "front wheel"]) == "car.front wheel"
+  expect path_text(["car", "M3.5"]) == `car."M3.5"`
+  expect path_text(["car", ""]) == `car.""`
+  expect path_text([`"a`, `b\"`]) == `"\"a"."b\\\""`
+}

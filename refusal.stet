@@ -1,0 +1,67 @@
+// Operations, and the ways in which one can be turned down.
+
+part of movable_parts
+
+pub type Action = declare | take | refill
+
+// Something that was done to a map. A map numbers these from 1, in order. The tag is whatever the
+// caller gave, such as a place in a source file or the name of a user.
+pub data Operation<Tag: Owned + Copy> { number: Int, action: Action, path: List<Text>, tag: Tag }
+
+// Says that `action` can't be done to `path`, because an earlier operation is in the way.
+pub data Refusal<Tag: Owned + Copy> {
+  action: Action,
+  path: List<Text>,
+  cause: Operation<Tag>,
+  // A part that the cause still holds, and that overlaps `path`. It's the cause's own path, unless
+  // that was taken and some of it has since been refilled.
+  held: List<Text>,
+}
+
+// A request that makes no sense, and for which no earlier operation is to blame.
+pub type Mistake = unknown_path(List<Text>) | nothing_missing(List<Text>)
+
+Refusal<Tag: Owned + Copy + Shown> is Shown {
+  fn text(self) -> Text {
+    still = if @held == @cause.path { "" } else { ", and {path_text(@held)} is still missing" }
+    "can't {request_text(@action, @path)}: {@cause}{still}"
+  }
+}
+
+Operation<Tag: Owned + Copy + Shown> is Shown {
+  fn text(self) -> Text {
+    done = match @action {
+      :declare => "declared"
+      :take => "taken"
+      :refill => "refilled"
+    }
+
+    "{path_text(@path)} was {done} ({@tag})"
+  }
+}
+
+Mistake is Shown {
+  fn text(self) -> Text {
+    match self {
+      :unknown_path([]) => "a path has to start with the name of a value"
+      :unknown_path(path) => "{path_text(path)} isn't a declared value or part"
+      :nothing_missing(path) => "can't refill {path_text(path)}: nothing in it is missing"
+    }
+  }
+}
+
+fn request_text(action: Action, path: [Text]) -> Text {
+  match action {
+    :declare => "declare {path_text(path)}"
+    :take => "take {path_text(path)}"
+    :refill => "refill {path_text(path)}"
+  }
+}
+
+// Joins a path's names with dots. A name that could be misread there is put in quotes.
+pub fn path_text(path: [Text]) -> Text { path.map(name => name_text(name)).join(".") }
+
+fn name_text(name: Str) -> Text {
+  if not name.is_empty() and not name.has('.') and not name.has('"') { return name }
+  "\"{name.replace("\\", "\\\\").replace("\"", "\\\"")}\""
+}
