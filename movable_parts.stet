@@ -20,12 +20,22 @@ type Holds<Tag: Owned + Copy> = Marks<Frozen<Operation<Tag>>>
 pub type PartMap<Tag: Owned + Copy> {
   values: Parts,
   declarations: Map<Text, Operation<Tag>>,
+  // Each kind of hold has its own tree, so that a search for one kind never has to pass the others.
   taken: Holds<Tag>,
+  exclusive: Holds<Tag>,
+  shared: Holds<Tag>,
   last_number: Int,
 }
 
 pub fn PartMap.new() -> PartMap<Tag> {
-  PartMap { values: Map(), declarations: Map(), taken: Marks.new(), last_number: 0 }
+  PartMap {
+    values: Map(),
+    declarations: Map(),
+    taken: Marks.new(),
+    exclusive: Marks.new(),
+    shared: Marks.new(),
+    last_number: 0,
+  }
 }
 
 // Adds a value, with all of its parts present. It's refused if the name is in use.
@@ -38,7 +48,7 @@ pub fn PartMap.declare(edit self, name: Text, shape: Shape, take tag: Tag) fails
   @values[name] = shape
 }
 
-// Takes a part, and all that's in it. It's refused if any of that is missing.
+// Takes a part, and all that's in it. It's refused if any of that is missing or lent.
 pub fn PartMap.take(edit self, path: [Text], take tag: Tag) fails Refusal<Tag> | Mistake {
   @check(:take, path)
   operation = @next_operation(:take, path, tag)
@@ -46,11 +56,50 @@ pub fn PartMap.take(edit self, path: [Text], take tag: Tag) fails Refusal<Tag> |
 }
 
 // Makes a part present again, with all that's in it. If it was taken as part of a larger whole, the
-// rest of that stays missing.
+// rest of that stays missing. It's refused if any of the part is lent.
 pub fn PartMap.refill(edit self, path: [Text]) fails Refusal<Tag> | Mistake {
   @check(:refill, path)
   if @taken.find_overlap(path) is none { fail Mistake.nothing_missing(path) }
   @taken.clear(path, @values)
+}
+
+// Lends a part, and all that's in it, and returns the loan's number. It's refused if any of that is
+// missing or already lent, unless both loans are shared.
+pub fn PartMap.lend(edit self, path: [Text], mode: Mode, take tag: Tag) -> ignorable Int
+    fails Refusal<Tag> | Mistake {
+  @check(:lend(mode), path)
+  loan = Frozen.of(@next_operation(:lend(mode), path, tag))
+  match mode {
+    :shared => @shared.add(path, loan)
+    :exclusive => @exclusive.add(path, loan)
+  }
+
+  @last_number
+}
+
+// Ends a loan that was made on exactly this path, and returns it. That's the newest one, unless a
+// number is given.
+pub fn PartMap.return_loan(edit self, path: [Text], number: Int? = none) -> ignorable Operation<Tag>
+    fails Refusal<Tag> | Mistake {
+  edit holds = if @exclusive.on(path).is_empty() { @shared } else { @exclusive }
+  loans = holds.on(path)
+  if loans.find_last_where(loan => number is none or number == loan.number) is some(index) {
+    return holds.remove(path, index).into_owned()
+  }
+
+  if not loans.is_empty() and number is some(wanted) { fail Mistake.unknown_loan(path, wanted) }
+  @check(:return_loan, path)
+  fail Mistake.nothing_lent(path)
+}
+
+// Returns the refusal that `take` would fail with, or none if it would succeed.
+pub fn PartMap.why_not_take(self, path: [Text]) -> Refusal<Tag>? fails Mistake {
+  @refusal(:take, path)
+}
+
+// Returns the refusal that `lend` would fail with, or none if it would succeed.
+pub fn PartMap.why_not_lend(self, path: [Text], mode: Mode) -> Refusal<Tag>? fails Mistake {
+  @refusal(:lend(mode), path)
 }
 
 // Says whether a path names a declared value or one of its parts.
@@ -59,10 +108,24 @@ pub fn PartMap.has(self, path: [Text]) -> Bool {
 }
 
 fn PartMap.check(self, action: Action, path: [Text]) fails Refusal<Tag> | Mistake {
+  if @refusal(action, path) is some(refusal) { fail refusal }
+}
+
+// An exclusive loan is in the way of everything, a shared one of everything but another, and a take
+// of everything but a refill.
+fn PartMap.refusal(self, action: Action, path: [Text]) -> Refusal<Tag>? fails Mistake {
   if not @has(path) { fail Mistake.unknown_path(path) }
-  if action is :take and @taken.find_overlap(path) is some(held) {
-    fail Refusal { action, path, cause: @taken.on(held)[0].value, held }
+  if refusal_by(@exclusive, action, path) is some(refusal) { return refusal }
+  if action != :lend(:shared) and refusal_by(@shared, action, path) is some(refusal) {
+    return refusal
   }
+
+  if action is :refill { none } else { refusal_by(@taken, action, path) }
+}
+
+fn refusal_by<Tag: Owned + Copy>(holds: Holds<Tag>, action: Action, path: [Text]) -> Refusal<Tag>? {
+  held = try holds.find_overlap(path)
+  Refusal { action, path, cause: holds.on(held)[0].value, held }
 }
 
 fn PartMap.next_operation(

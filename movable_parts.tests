@@ -102,3 +102,60 @@ test "different paths never print alike" {
   expect path_text(["car", ""]) == `car.""`
   expect path_text([`"a`, `b\"`]) == `"\"a"."b\\\""`
 }
+
+test "a whole can't be taken or refilled while a part is lent" {
+  var parts = garage()
+  parts.lend(at("car.engine.valve"), each(Mode.all), 20)
+  expect parts.take(at("car"), 30) fails Refusal { cause: Operation { tag: 20, .. }, .. }
+  parts.take(at("car.radio"), 30)
+  expect parts.refill(at("car")) fails Refusal { cause: Operation { tag: 20, .. }, .. }
+  parts.refill(at("car.radio"))
+  parts.return_loan(at("car.engine.valve"))
+  expect parts.shared.is_empty() and parts.exclusive.is_empty()
+  parts.take(at("car"), 40)
+}
+
+test "loans overlap only if both are shared" {
+  (first, second) = (each(Mode.all), each(Mode.all))
+  var parts = garage()
+  parts.lend(at("car.engine"), first, 20)
+  parts.lend(at("car.radio"), second, 30)
+  refusal = parts.why_not_lend(at(each("car.engine", "car.engine.valve")), second)
+  expect refusal?.cause.tag == if first is :shared and second is :shared { none } else { 20 }
+}
+
+test "a missing part can't be lent" {
+  var parts = garage()
+  parts.take(at("car.wheels.back"), 20)
+  expect outcome(() => parts.lend(at("car.wheels"), :exclusive, 30))
+    == "can't lend car.wheels exclusively: car.wheels.back was taken (20)"
+
+  expect outcome(() => parts.lend(at("car"), :shared, 30))
+    == "can't lend car: car.wheels.back was taken (20)"
+}
+
+test "shared loans of one part are returned newest first, or by number" {
+  var parts = garage()
+  radio = at("car.radio")
+  first = parts.lend(radio, :shared, 20)
+  for line in [30, 40] { parts.lend(radio, :shared, line) }
+  expect parts.return_loan(radio, first).tag == 20
+  expect outcome(() => parts.return_loan(radio, first))
+    == "can't return car.radio: it has no loan 2"
+  expect parts.return_loan(radio).tag == 40
+  expect parts.why_not_take(radio)?.cause.tag == 30
+  expect parts.return_loan(radio).tag == 30
+  expect outcome(() => parts.return_loan(radio)) == "can't return car.radio: nothing in it is lent"
+}
+
+test "a loan is returned by the path that it was made on" {
+  var parts = garage()
+  parts.lend(at("car.engine"), :exclusive, 20)
+  expect outcome(() => parts.return_loan(at("car.engine.valve")))
+    == "can't return car.engine.valve: car.engine was lent exclusively (20)"
+
+  expect parts.return_loan(at("car")) fails Refusal { cause: Operation { tag: 20, .. }, .. }
+  parts.take(at("car.radio"), 30)
+  expect outcome(() => parts.return_loan(at("car.radio")))
+    == "can't return car.radio: car.radio was taken (30)"
+}

@@ -2,7 +2,10 @@
 
 part of movable_parts
 
-pub type Action = declare | take | refill
+// Shared loans may overlap each other, and an exclusive one overlaps no other.
+pub type Mode = shared | exclusive
+
+pub type Action = declare | take | refill | lend(Mode) | return_loan
 
 // Something that was done to a map. A map numbers these from 1, in order. The tag is whatever the
 // caller gave, such as a place in a source file or the name of a user.
@@ -19,7 +22,11 @@ pub data Refusal<Tag: Owned + Copy> {
 }
 
 // A request that makes no sense, and for which no earlier operation is to blame.
-pub type Mistake = unknown_path(List<Text>) | nothing_missing(List<Text>)
+pub type Mistake =
+  | unknown_path(List<Text>)
+  | nothing_missing(List<Text>)
+  | nothing_lent(List<Text>)
+  | unknown_loan(List<Text>, Int)
 
 Refusal<Tag: Owned + Copy + Shown> is Shown {
   fn text(self) -> Text {
@@ -34,6 +41,9 @@ Operation<Tag: Owned + Copy + Shown> is Shown {
       :declare => "declared"
       :take => "taken"
       :refill => "refilled"
+      :lend(:shared) => "lent"
+      :lend(:exclusive) => "lent exclusively"
+      :return_loan => "returned"
     }
 
     "{path_text(@path)} was {done} ({@tag})"
@@ -46,6 +56,8 @@ Mistake is Shown {
       :unknown_path([]) => "a path has to start with the name of a value"
       :unknown_path(path) => "{path_text(path)} isn't a declared value or part"
       :nothing_missing(path) => "can't refill {path_text(path)}: nothing in it is missing"
+      :nothing_lent(path) => "can't return {path_text(path)}: nothing in it is lent"
+      :unknown_loan(path, number) => "can't return {path_text(path)}: it has no loan {number}"
     }
   }
 }
@@ -55,6 +67,9 @@ fn request_text(action: Action, path: [Text]) -> Text {
     :declare => "declare {path_text(path)}"
     :take => "take {path_text(path)}"
     :refill => "refill {path_text(path)}"
+    :lend(:shared) => "lend {path_text(path)}"
+    :lend(:exclusive) => "lend {path_text(path)} exclusively"
+    :return_loan => "return {path_text(path)}"
   }
 }
 

@@ -38,6 +38,15 @@ pub fn Marks.add(edit self, path: [Text], take mark: Mark) {
   @parts.get_or_insert(path[0], Marks.new()).add(path[1..], mark)
 }
 
+// Removes one of the marks that are on exactly this path, and keeps the others in order.
+pub fn Marks.remove(edit self, path: [Text], index: Size) -> Mark {
+  if path.is_empty() { return @here.remove(index) }
+  edit part = @parts[path[0]]
+  mark = part.remove(path[1..], index)
+  if part.is_empty() { @parts.swap_remove(path[0]) }
+  mark
+}
+
 // Unmarks the part at a path and all that's in it. A mark on an ancestor moves down to that
 // ancestor's other parts. `declared` is the parts of this whole, and has to include the path.
 pub fn Marks.clear(edit self, path: [Text], declared: Parts) {
