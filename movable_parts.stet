@@ -5,7 +5,7 @@
 
 pub module
 
-part refusal
+part listing, refusal
 
 import ./core/marks { Marks }
 import ./core/shape { Parts, parts_at }

@@ -159,3 +159,49 @@ test "a loan is returned by the path that it was made on" {
   expect outcome(() => parts.return_loan(at("car.radio")))
     == "can't return car.radio: car.radio was taken (30)"
 }
+
+fn listed(parts: PartMap<Int>) -> Text {
+  parts.entries().map(entry => "{path_text(entry.path)}={entry.status}").join(" ")
+}
+
+test "a value is expanded only where its parts differ, and folds when they agree" {
+  var parts = garage()
+  expect listed(parts) == "car=present"
+  parts.take(at("car.engine.valve"), 20)
+  expect listed(parts)
+    == "car.engine.piston=present car.engine.valve=taken car.wheels=present car.radio=present"
+
+  parts.take(at("car.engine.piston"), 30)
+  expect listed(parts) == "car.engine=taken car.wheels=present car.radio=present"
+  expect parts.status(at("car")) == :mixed and parts.status(at("car.engine")) == :taken
+  parts.refill(at("car.engine"))
+  expect listed(parts) == "car=present"
+}
+
+test "parts that are listed as one keep their own causes" {
+  var parts = garage()
+  parts.lend(at("car.wheels.back"), :exclusive, 20)
+  parts.lend(at("car.wheels.front"), :exclusive, 30)
+  wheels = at("car.wheels")
+  expect parts.entries(wheels) == [Entry { path: wheels, status: :lent(:exclusive) }]
+  expect parts.why_not_take(at("car.wheels.front"))?.cause.tag == 30
+  expect parts.holds(wheels).map(hold => hold.tag) == [20, 30]
+}
+
+test "a take that still holds several parts is reported once" {
+  var parts = garage()
+  parts.take(at("car"), 20)
+  parts.refill(at("car.engine.valve"))
+  parts.lend(at("car.engine.valve"), :shared, 30)
+  expect parts.holds().map(hold => hold.tag) == [20, 30]
+  expect parts.holds(at("car.wheels.back")).map(hold => hold.tag) == [20]
+}
+
+test "values are never folded into each other" {
+  var parts = PartMap<Int>.new()
+  expect parts.entries().is_empty() and parts.status([]) fails Mistake.unknown_path([])
+  for name in ["van", "bike"] { parts.declare(name, Shape.solid(), 10) }
+  expect listed(parts) == "van=present bike=present"
+  expect parts.entries(["car"]) fails Mistake.unknown_path(["car"])
+  expect parts.holds(["car"]) fails Mistake.unknown_path(["car"])
+}

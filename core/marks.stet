@@ -11,6 +11,17 @@ pub fn Marks.new() -> Marks<Mark> { Marks { here: [], parts: Map() } }
 
 pub fn Marks.is_empty(self) -> Bool { @here.is_empty() and @parts.is_empty() }
 
+// Says whether the whole has a mark of its own.
+pub fn Marks.is_marked(self) -> Bool { not @here.is_empty() }
+
+// Returns the tree that describes one part, or none if nothing marks any of it. A marked whole
+// stands in for each of its parts.
+pub fn Marks.enter(self, name: Text) -> read Marks<Mark>? {
+  from self
+
+  if @is_marked() { self } else { @parts.get(name) }
+}
+
 // Returns the marks that are on exactly this path, oldest first.
 pub fn Marks.on(self, path: [Text]) -> [Mark] {
   from self
@@ -23,7 +34,7 @@ pub fn Marks.on(self, path: [Text]) -> [Mark] {
 // Returns a marked path that is this one, an ancestor or a descendant, if there is any. Nothing
 // above the result is marked.
 pub fn Marks.find_overlap(self, path: [Text]) -> List<Text>? {
-  if not @here.is_empty() { return [] }
+  if @is_marked() { return [] }
   if @parts.is_empty() { return none }
 
   // Once the path has ended, any branch will do.
@@ -31,6 +42,16 @@ pub fn Marks.find_overlap(self, path: [Text]) -> List<Text>? {
   var found = try (try @parts.get(name)).find_overlap(rest)
   found.insert(0, name)
   found
+}
+
+// Adds every mark that's on this path, an ancestor or a descendant to a list.
+pub fn Marks.collect_overlaps(self, path: [Text], edit found: List<Mark>) {
+  found.extend(@here)
+  if path.is_empty() {
+    for _, part in @parts { part.collect_overlaps(path, edit found) }
+  } else if @parts.get(path[0]) is some(part) {
+    part.collect_overlaps(path[1..], edit found)
+  }
 }
 
 pub fn Marks.add(edit self, path: [Text], take mark: Mark) {
@@ -55,7 +76,7 @@ pub fn Marks.clear(edit self, path: [Text], declared: Parts) {
     return
   }
 
-  if not @here.is_empty() { @expand(declared) }
+  if @is_marked() { @expand(declared) }
   edit part = @parts.get(path[0]) else return
   part.clear(path[1..], declared[path[0]].parts.value)
   if part.is_empty() { @parts.swap_remove(path[0]) }
