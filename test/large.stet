@@ -1,0 +1,93 @@
+// Runs every call on values that are very wide, very deep or very many, and prints the times.
+
+import movable_parts { PartMap, Shape }
+
+const width = 200_000
+const depth = 5_000
+
+fn insist(fact: Bool, what: Str) {
+  if not fact { panic("expected that {what}") }
+}
+
+fn numbered(count: Size) -> List<Text> { List.filled_by(count, index => Text("p{index}")) }
+
+fn wide_value() {
+  names = numbered(width)
+  var parts = PartMap<Int>.new()
+  parts.declare("wall", Shape.of(names), 0)
+  parts.take(["wall"], 0)
+  for name in names {
+    insist(parts.why_not_take(["wall"]) is not none, "the wall is still incomplete")
+    parts.refill(["wall", name])
+    parts.lend(["wall", name], :shared, 1)
+  }
+
+  insist(parts.entries().size == 1 and parts.holds().size == width, "every part is lent")
+  for name in names {
+    insist(parts.why_not_lend(["wall"], :shared) is none, "the wall can be shared")
+    parts.return_loan(["wall", name])
+  }
+
+  for name in names { parts.take(["wall", name], 2) }
+  insist(parts.status(["wall"]) is :taken, "every part is taken")
+  parts.refill(["wall"])
+  parts.take(["wall"], 3)
+}
+
+// Each level has two parts of the same shape, so there are 2^depth smallest parts.
+fn deep_value() {
+  var shape = Shape.solid(), path: List<Text> = ["tree"], parts = PartMap<Int>.new()
+  for _ in 0..depth {
+    shape = Shape.nested([("left", shape), ("right", shape)])
+    path.push("left")
+  }
+
+  parts.declare("tree", shape, 0)
+  parts.take(path, 1)
+  insist(parts.why_not_take(["tree"])?.held == path, "the deepest part is in the way")
+  parts.refill(path)
+  parts.take(["tree"], 2)
+  parts.refill(path)
+  parts.lend(path, :exclusive, 3)
+  insist(parts.status(["tree"]) is :mixed and parts.holds().size == 2, "two things hold the tree")
+  insist(parts.entries().size == depth + 1, "one path is expanded")
+  parts.return_loan(path)
+  parts.refill(["tree"])
+  insist(parts.status(["tree"]) is :present, "the tree is whole")
+}
+
+fn many_values() {
+  names = numbered(width)
+  pair = Shape.of(["x", "y"])
+  var parts = PartMap<Int>.new()
+  for name in names {
+    parts.declare(name, pair, 0)
+    parts.take([name, "x"], 1)
+  }
+
+  insist(parts.entries().size == 2 * width, "every value is expanded")
+  for name in names { parts.refill([name]) }
+  insist(parts.entries().size == width, "every value is folded")
+}
+
+// Returning the oldest loan first is the slowest order.
+fn many_loans() {
+  var parts = PartMap<Int>.new()
+  parts.declare("book", Shape.solid(), 0)
+  loans = List.filled_by(width / 10, reader => parts.lend(["book"], :shared, reader))
+  for loan in loans { parts.return_loan(["book"], loan) }
+  parts.take(["book"], 0)
+}
+
+fn timed<E>(title: Str, work: fn() fails E) fails E {
+  start = Clock.monotonic()
+  work()
+  Console.print("{title}: {Clock.monotonic() - start}")
+}
+
+fn main() {
+  timed("a value with {width} parts", wide_value)
+  timed("a value {depth} levels deep", deep_value)
+  timed("{width} values", many_values)
+  timed("{width / 10} loans of one part", many_loans)
+}
