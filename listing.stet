@@ -10,24 +10,16 @@ pub data Entry { path: List<Text>, status: Status }
 
 pub fn PartMap.status(self, path: [Text]) -> Status fails Mistake {
   if path.is_empty() { fail Mistake.unknown_path(path) }
-  [entry] = @entries(path) else return :mixed
-  entry.status
+  parts = parts_at(@values, path) else fail Mistake.unknown_path(path)
+  @cursor(path).status(parts)
 }
 
 // Describes a part, or by default every value, in the order of declaration. A whole has one entry
 // if its parts agree, and is replaced by their entries if they differ.
 pub fn PartMap.entries(self, path: [Text] = []) -> List<Entry> fails Mistake {
   parts = parts_at(@values, path) else fail Mistake.unknown_path(path)
-  var cursor = Cursor { taken: @taken, exclusive: @exclusive, shared: @shared }
-  for name in path { cursor = cursor.enter(name) }
-
   var entries = List<Entry>(), here = copy path
-  if path.is_empty() {
-    _ = cursor.list_parts(parts, edit here, edit entries)
-  } else {
-    _ = cursor.list(parts, edit here, edit entries)
-  }
-
+  @cursor(path).list(parts, edit here, edit entries)
   entries
 }
 
@@ -51,6 +43,14 @@ type Cursor<Tag: Owned + Copy> {
   shared: read Holds<Tag>?,
 }
 
+fn PartMap.cursor(self, path: [Text]) -> Cursor<Tag> {
+  from self
+
+  var cursor = Cursor { taken: @taken, exclusive: @exclusive, shared: @shared }
+  for name in path { cursor = cursor.enter(name) }
+  cursor
+}
+
 fn Cursor.enter(self, name: Text) -> Cursor<Tag> {
   from self
 
@@ -61,40 +61,32 @@ fn Cursor.enter(self, name: Text) -> Cursor<Tag> {
   }
 }
 
-// Returns the part's status, if that's plain without looking at its parts.
-fn Cursor.plain_status(self) -> Status? {
+// Returns the status of the cursor's part, which has these parts.
+fn Cursor.status(self, parts: Parts) -> Status {
   if @taken is some(holds) and holds.is_marked() { return :taken }
   if @exclusive is some(holds) and holds.is_marked() { return :lent(:exclusive) }
   if @shared is some(holds) and holds.is_marked() { return :lent(:shared) }
-  if @taken is none and @exclusive is none and @shared is none { :present } else { none }
-}
+  if @taken is none and @exclusive is none and @shared is none { return :present }
 
-// Adds the entries of the part at `path`, which has these parts, and returns its status.
-fn Cursor.list(self, parts: Parts, edit path: List<Text>, edit entries: List<Entry>) -> Status {
-  start = entries.size
-  status = @plain_status() else @list_parts(parts, edit path, edit entries)
-  if status is not :mixed {
-    entries.truncate(start)
-    entries.push(Entry { path, status })
+  var agreed: Status? = none
+  for name, shape in parts {
+    status = @enter(name).status(shape.parts.value)
+    if status is :mixed or (agreed is not none and agreed != status) { return :mixed }
+    agreed = status
   }
 
-  status
+  agreed else panic("a hold below a part is on one of its declared parts")
 }
 
-// Adds the entries of each of the parts, and returns the status of their whole.
-fn Cursor.list_parts(
-  self,
-  parts: Parts,
-  edit path: List<Text>,
-  edit entries: List<Entry>,
-) -> Status {
-  var whole: Status? = none
+// Adds the entries of the cursor's part, which is at `path` and has these parts.
+fn Cursor.list(self, parts: Parts, edit path: List<Text>, edit entries: List<Entry>) {
+  // The values of a map aren't parts of any whole, so they're never folded together.
+  status = if path.is_empty() { Status.mixed } else { @status(parts) }
+  if status is not :mixed { return entries.push(Entry { path, status }) }
+
   for name, shape in parts {
     path.push(name)
-    status = @enter(name).list(shape.parts.value, edit path, edit entries)
+    @enter(name).list(shape.parts.value, edit path, edit entries)
     _ = path.pop()
-    whole = if whole is none or whole == status { status } else { Status.mixed }
   }
-
-  whole else :present
 }
