@@ -3,11 +3,18 @@
 // The tree has a node only where there's a mark, or on the way to one. So a whole is expanded only
 // while something marks its parts separately, and any branch that exists leads to a mark.
 
-import ./shape { Parts }
+import ./shape { Parts, leads_somewhere }
 
 pub type Marks<Mark: Owned + Copy> { here: List<Mark>, parts: Map<Text, Marks<Mark>> }
+  // A part that has no marks in it is always folded away.
+  claim every _, part in @parts { part.here.size > 0 or part.parts.size > 0 }
 
-pub fn Marks.new() -> Marks<Mark> { Marks { here: [], parts: Map() } }
+pub fn Marks.new() -> Marks<Mark> {
+  claim result.is_empty()
+  claim every path: List<Text> { result.at(path).is_empty() and result.cover(path) is none }
+
+  Marks { here: [], parts: Map() }
+}
 
 pub fn Marks.is_empty(self) -> Bool { @here.is_empty() and @parts.is_empty() }
 
@@ -26,6 +33,9 @@ pub fn Marks.enter(self, name: Text) -> read Marks<Mark>? {
 pub fn Marks.on(self, path: [Text]) -> [Mark] {
   from self
 
+  claim terminates
+  claim identical(result, @at(path))
+
   if path.is_empty() { return @here }
   part = @parts.get(path[0]) else return []
   part.on(path[1..])
@@ -34,6 +44,19 @@ pub fn Marks.on(self, path: [Text]) -> [Mark] {
 // Returns a marked path that is this one, an ancestor or a descendant, if there is any. Nothing
 // above the result is marked.
 pub fn Marks.find_overlap(self, path: [Text]) -> List<Text>? {
+  claim terminates
+  claim if result is some(found) {
+    overlap(found, path) and @at(found).size > 0 and identical(@cover(found), some(@at(found)[0]))
+  }
+
+  claim if result is none {
+    every other: List<Text> {
+      if overlap(other, path) { @at(other).is_empty() and @cover(other) is none }
+    }
+  }
+
+  claim if path.is_empty() and not @is_empty() { result is not none }
+
   if @is_marked() { return [] }
   if @parts.is_empty() { return none }
 
@@ -46,6 +69,8 @@ pub fn Marks.find_overlap(self, path: [Text]) -> List<Text>? {
 
 // Adds every mark that's on this path, an ancestor or a descendant to a list.
 pub fn Marks.collect_overlaps(self, path: [Text], edit found: List<Mark>) {
+  claim terminates
+
   found.extend(@here)
   if path.is_empty() {
     for _, part in @parts { part.collect_overlaps(path, edit found) }
@@ -55,12 +80,35 @@ pub fn Marks.collect_overlaps(self, path: [Text], edit found: List<Mark>) {
 }
 
 pub fn Marks.add(edit self, path: [Text], take mark: Mark) {
+  decreases path.size
+  claim terminates
+  claim not @is_empty()
+  claim identical(@at(path), (old self).at(path) + [old mark])
+  claim every other: List<Text> { other == path or identical(@at(other), (old self).at(other)) }
+  claim every other: List<Text> {
+    path.is_prefix_of(other) or identical(@cover(other), (old self).cover(other))
+  }
+
+  claim every other: List<Text> {
+    if path.is_prefix_of(other) and (old self).cover(other) is none {
+      identical(@cover(other), some(old mark))
+    }
+  }
+
   if path.is_empty() { return @here.push(mark) }
+
+  // allow(deep-input): a map only marks declared paths, so this goes no deeper than a shape does.
   @parts.get_or_insert(path[0], Marks.new()).add(path[1..], mark)
 }
 
 // Removes one of the marks that are on exactly this path, and keeps the others in order.
 pub fn Marks.remove(edit self, path: [Text], index: Size) -> Mark {
+  proved require index < @at(path).size
+  claim terminates
+  claim identical(result, (old self).at(path)[index])
+  claim identical(@at(path), (old self).at(path).without(index))
+  claim every other: List<Text> { other == path or identical(@at(other), (old self).at(other)) }
+
   if path.is_empty() { return @here.remove(index) }
   edit part = @parts[path[0]]
   mark = part.remove(path[1..], index)
@@ -71,6 +119,19 @@ pub fn Marks.remove(edit self, path: [Text], index: Size) -> Mark {
 // Unmarks the part at a path and all that's in it. A mark on an ancestor moves down to that
 // ancestor's other parts. `declared` is the parts of this whole, and has to include the path.
 pub fn Marks.clear(edit self, path: [Text], declared: Parts) {
+  proved require leads_somewhere(declared, path)
+  claim terminates
+  claim every other: List<Text> {
+    if overlap(other, path) { @cover(other) is none }
+  }
+
+  claim every other: List<Text> {
+    if @cover(other) is not none
+        or (not overlap(other, path) and leads_somewhere(declared, other)) {
+      identical(@cover(other), (old self).cover(other))
+    }
+  }
+
   if path.is_empty() {
     self = Marks.new()
     return
@@ -84,7 +145,29 @@ pub fn Marks.clear(edit self, path: [Text], declared: Parts) {
 
 // Replaces the marks on a whole with the same marks on each of its parts.
 fn Marks.expand(edit self, declared: Parts) {
+  proved require @is_marked()
+  claim not @is_marked()
+  claim every name: Text { @parts.has(name) == declared.has(name) }
+  claim every _, part in @parts { identical(part.here, old @here) and part.parts.is_empty() }
+
   var parts = Map<Text, Marks<Mark>>()
   for name, _ in declared { parts[name] = Marks { here: @here, parts: Map() } }
   self = Marks { here: [], parts }
+}
+
+// Whether two paths are the same, or one is an ancestor of the other.
+pub spec fn overlap(a: [Text], b: [Text]) -> Bool { a.is_prefix_of(b) or b.is_prefix_of(a) }
+
+// The marks on exactly this path.
+pub spec fn Marks.at(self, path: [Text]) -> [Mark] {
+  if path.is_empty() { return @here }
+  part = @parts.get(path[0]) else return []
+  part.at(path[1..])
+}
+
+// The first mark on the way down to a path, including those on the path itself.
+pub spec fn Marks.cover(self, path: [Text]) -> Mark? {
+  if @here.size > 0 { return @here[0] }
+  if path.is_empty() { return none }
+  (try @parts.get(path[0])).cover(path[1..])
 }

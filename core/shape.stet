@@ -37,6 +37,16 @@ pub fn Shape.nested(parts: [(Text, Shape)]) -> Shape fails RepeatedName {
 pub fn parts_at(parts: Parts, path: [Text]) -> read Parts? {
   from parts
 
+  claim terminates
+  claim (result is not none) == leads_somewhere(parts, path)
+
   if path.is_empty() { return parts }
   parts_at((try parts.get(path[0])).parts.value, path[1..])
+}
+
+// Whether each name in a path is a part of what comes before it.
+pub spec fn leads_somewhere(parts: Parts, path: [Text]) -> Bool {
+  if path.is_empty() { return true }
+  shape = parts.get(path[0]) else return false
+  leads_somewhere(shape.parts.value, path[1..])
 }
