@@ -5,10 +5,10 @@
 
 pub module
 
-part listing, refusal
+part listing, refusal, terms
 
-import ./core/marks { Marks }
-import ./core/shape { Parts, parts_at }
+import ./core/marks { Marks, overlap }
+import ./core/shape { Parts, leads_somewhere, parts_at }
 
 pub type Shape = shape.Shape
 pub type RepeatedName = shape.RepeatedName
@@ -26,8 +26,30 @@ pub type PartMap<Tag: Owned + Copy> {
   shared: Holds<Tag>,
   last_number: Int,
 }
+  // An exclusive loan never overlaps another loan.
+  claim every lent: List<Text>, other: List<Text> {
+    if @exclusive.at(lent).size > 0 and overlap(lent, other) {
+      @shared.at(other).is_empty()
+        and @exclusive.at(other).size == if other == lent { 1 } else { 0 }
+    }
+  }
+  // Nothing is both lent and missing.
+  claim every lent: List<Text>, inner: List<Text> {
+    if lent.is_prefix_of(inner) and @taken.cover(inner) is not none {
+      @shared.at(lent).is_empty() and @exclusive.at(lent).is_empty()
+    }
+  }
+  // Only declared parts are ever held.
+  claim every path: List<Text> {
+    if @taken.at(path).size + @exclusive.at(path).size + @shared.at(path).size > 0 {
+      path.size > 0 and leads_somewhere(@values, path)
+    }
+  }
+  claim every name: Text { @values.has(name) == @declarations.has(name) }
 
 pub fn PartMap.new() -> PartMap<Tag> {
+  claim every path: List<Text> { not result.is_declared(path) }
+
   PartMap {
     values: Map(),
     declarations: Map(),
@@ -40,8 +62,19 @@ pub fn PartMap.new() -> PartMap<Tag> {
 
 // Adds a value, with all of its parts present. It's refused if the name is in use.
 pub fn PartMap.declare(edit self, name: Text, shape: Shape, take tag: Tag) fails Refusal<Tag> {
+  claim fails == (old self).is_declared([name])
+  claim if fails { identical(self, old self) }
+  claim if succeeds { @can_take([name]) }
+  claim identical(@taken, old @taken) and @has_same_loans(old self)
+
   if @declarations.get(name) is some(earlier) {
     fail Refusal { action: :declare, path: [name], cause: earlier, held: [name] }
+  }
+
+  prove every inner: List<Text> {
+    if inner.first() == name { @taken.cover(inner) is none }
+  } by {
+    prove @taken.at(inner[..@taken.cover_depth(inner)]).is_empty()
   }
 
   @declarations[name] = @next_operation(:declare, [name], tag)
@@ -50,6 +83,19 @@ pub fn PartMap.declare(edit self, name: Text, shape: Shape, take tag: Tag) fails
 
 // Takes a part, and all that's in it. It's refused if any of that is missing or lent.
 pub fn PartMap.take(edit self, path: [Text], take tag: Tag) fails Refusal<Tag> | Mistake {
+  claim succeeds == (old self).can_take(path)
+  claim if fails { identical(self, old self) }
+  claim identical(@values, old @values) and @has_same_loans(old self)
+  claim if succeeds {
+    every other: List<Text> {
+      if path.is_prefix_of(other) {
+        @taken_by(other) is some(operation) and operation.number == @last_number
+      } else {
+        identical(@taken_by(other), (old self).taken_by(other))
+      }
+    }
+  }
+
   @check(:take, path)
   operation = @next_operation(:take, path, tag)
   @taken.add(path, Frozen.of(operation))
@@ -58,7 +104,25 @@ pub fn PartMap.take(edit self, path: [Text], take tag: Tag) fails Refusal<Tag> |
 // Makes a part present again, with all that's in it. If it was taken as part of a larger whole, the
 // rest of that stays missing. It's refused if any of the part is lent.
 pub fn PartMap.refill(edit self, path: [Text]) fails Refusal<Tag> | Mistake {
+  claim succeeds
+    == ((old self).is_declared(path)
+      and not (old self).is_complete(path)
+      and (old self).is_unlent(path, :shared)
+      and (old self).is_unlent(path, :exclusive))
+  claim if fails { identical(self, old self) }
+  claim identical(@values, old @values) and @has_same_loans(old self)
+  claim if succeeds {
+    every other: List<Text> {
+      if overlap(path, other) {
+        @taken_by(other) is none
+      } else if @is_declared(other) {
+        identical(@taken_by(other), (old self).taken_by(other))
+      }
+    }
+  }
+
   @check(:refill, path)
+  proof @finds_missing(path)
   if @taken.find_overlap(path) is none { fail Mistake.nothing_missing(path) }
   @taken.clear(path, @values)
 }
@@ -67,6 +131,16 @@ pub fn PartMap.refill(edit self, path: [Text]) fails Refusal<Tag> | Mistake {
 // missing or already lent, unless both loans are shared.
 pub fn PartMap.lend(edit self, path: [Text], mode: Mode, take tag: Tag) -> ignorable Int
     fails Refusal<Tag> | Mistake {
+  claim succeeds == (old self).can_lend(path, mode)
+  claim if fails { identical(self, old self) }
+  claim identical(@values, old @values) and identical(@taken, old @taken)
+  claim @has_same_loans_except(old self, path, mode)
+  claim if succeeds {
+    @loans_on(path, mode).last() is some(loan)
+      and loan.number == result
+      and identical(@loans_on(path, mode), (old self).loans_on(path, mode) + [loan])
+  }
+
   @check(:lend(mode), path)
   loan = Frozen.of(@next_operation(:lend(mode), path, tag))
   match mode {
@@ -81,6 +155,24 @@ pub fn PartMap.lend(edit self, path: [Text], mode: Mode, take tag: Tag) -> ignor
 // number is given.
 pub fn PartMap.return_loan(edit self, path: [Text], number: Int? = none) -> ignorable Operation<Tag>
     fails Refusal<Tag> | Mistake {
+  spec mode = if (old self).loans_on(path, :exclusive).is_empty() {
+    Mode.shared
+  } else {
+    Mode.exclusive
+  }
+
+  spec before = (old self).loans_on(path, mode)
+  spec chosen = before.find_last_where(loan => number is none or number == loan.number)
+
+  claim succeeds == (chosen is not none)
+  claim if fails { identical(self, old self) }
+  claim identical(@values, old @values) and identical(@taken, old @taken)
+  claim @has_same_loans_except(old self, path, mode)
+  claim if succeeds and chosen is some(index) {
+    identical(result, before[index].value)
+      and identical(@loans_on(path, mode), before.without(index))
+  }
+
   edit holds = if @exclusive.on(path).is_empty() { @shared } else { @exclusive }
   loans = holds.on(path)
   if loans.find_last_where(loan => number is none or number == loan.number) is some(index) {
@@ -94,16 +186,22 @@ pub fn PartMap.return_loan(edit self, path: [Text], number: Int? = none) -> igno
 
 // Returns the refusal that `take` would fail with, or none if it would succeed.
 pub fn PartMap.why_not_take(self, path: [Text]) -> Refusal<Tag>? fails Mistake {
+  claim (succeeds and result is none) == @can_take(path)
+
   @refusal(:take, path)
 }
 
 // Returns the refusal that `lend` would fail with, or none if it would succeed.
 pub fn PartMap.why_not_lend(self, path: [Text], mode: Mode) -> Refusal<Tag>? fails Mistake {
+  claim (succeeds and result is none) == @can_lend(path, mode)
+
   @refusal(:lend(mode), path)
 }
 
 // Says whether a path names a declared value or one of its parts.
 pub fn PartMap.has(self, path: [Text]) -> Bool {
+  claim result == @is_declared(path)
+
   not path.is_empty() and parts_at(@values, path) is not none
 }
 
@@ -114,12 +212,21 @@ fn PartMap.check(self, action: Action, path: [Text]) fails Refusal<Tag> | Mistak
 // An exclusive loan is in the way of everything, a shared one of everything but another, and a take
 // of everything but a refill.
 fn PartMap.refusal(self, action: Action, path: [Text]) -> Refusal<Tag>? fails Mistake {
+  claim succeeds == @is_declared(path)
+  claim if succeeds {
+    (result is none)
+      == (@is_unlent(path, :exclusive)
+        and (action == :lend(:shared) or @is_unlent(path, :shared))
+        and (action is :refill or @is_complete(path)))
+  }
+
   if not @has(path) { fail Mistake.unknown_path(path) }
   if refusal_by(@exclusive, action, path) is some(refusal) { return refusal }
   if action != :lend(:shared) and refusal_by(@shared, action, path) is some(refusal) {
     return refusal
   }
 
+  proof @finds_missing(path)
   if action is :refill { none } else { refusal_by(@taken, action, path) }
 }
 

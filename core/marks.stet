@@ -49,6 +49,10 @@ pub fn Marks.find_overlap(self, path: [Text]) -> List<Text>? {
     overlap(found, path) and @at(found).size > 0 and identical(@cover(found), some(@at(found)[0]))
   }
 
+  claim if result is some(found) and found.is_prefix_of(path) {
+    identical(@cover(path), @cover(found))
+  }
+
   claim if result is none {
     every other: List<Text> {
       if overlap(other, path) { @at(other).is_empty() and @cover(other) is none }
@@ -126,6 +130,12 @@ pub fn Marks.clear(edit self, path: [Text], declared: Parts) {
   }
 
   claim every other: List<Text> {
+    if @at(other).size > 0 {
+      (old self).at(other).size > 0 or (other.size > 0 and leads_somewhere(declared, other))
+    }
+  }
+
+  claim every other: List<Text> {
     if @cover(other) is not none
         or (not overlap(other, path) and leads_somewhere(declared, other)) {
       identical(@cover(other), (old self).cover(other))
@@ -167,7 +177,19 @@ pub spec fn Marks.at(self, path: [Text]) -> [Mark] {
 
 // The first mark on the way down to a path, including those on the path itself.
 pub spec fn Marks.cover(self, path: [Text]) -> Mark? {
+  claim if @at(path).size > 0 { result is not none }
+
   if @here.size > 0 { return @here[0] }
   if path.is_empty() { return none }
   (try @parts.get(path[0])).cover(path[1..])
+}
+
+// How many of a path's names lead to the mark that covers it.
+pub spec fn Marks.cover_depth(self, path: [Text]) -> Int {
+  claim 0 <= result <= path.size
+  claim if @cover(path) is not none { @at(path[..result]).size > 0 }
+
+  if @here.size > 0 or path.is_empty() { return 0 }
+  part = @parts.get(path[0]) else return 0
+  1 + part.cover_depth(path[1..])
 }

@@ -1,0 +1,73 @@
+// The terms in which the map's claims are written. None of this is compiled.
+
+part of movable_parts
+
+pub spec fn PartMap.is_declared(self, path: [Text]) -> Bool {
+  path.size > 0 and leads_somewhere(@values, path)
+}
+
+// The take that has left all of a part missing, whether it was of that part or of an ancestor.
+pub spec fn PartMap.taken_by(self, path: [Text]) -> Frozen<Operation<Tag>>? { @taken.cover(path) }
+
+// The loans that were made on exactly this path and haven't been returned, oldest first.
+pub spec fn PartMap.loans_on(self, path: [Text], mode: Mode) -> [Frozen<Operation<Tag>>] {
+  match mode {
+    :shared => @shared.at(path)
+    :exclusive => @exclusive.at(path)
+  }
+}
+
+// Whether nothing in a part is missing.
+pub spec fn PartMap.is_complete(self, path: [Text]) -> Bool {
+  every inner: List<Text> {
+    if path.is_prefix_of(inner) and @is_declared(inner) { @taken_by(inner) is none }
+  }
+}
+
+// Whether there's no loan in this mode of a part, an ancestor or a descendant.
+pub spec fn PartMap.is_unlent(self, path: [Text], mode: Mode) -> Bool {
+  every other: List<Text> {
+    if overlap(other, path) { @loans_on(other, mode).is_empty() }
+  }
+}
+
+pub spec fn PartMap.can_take(self, path: [Text]) -> Bool {
+  @can_share(path) and @is_unlent(path, :shared)
+}
+
+pub spec fn PartMap.can_share(self, path: [Text]) -> Bool {
+  @is_declared(path) and @is_complete(path) and @is_unlent(path, :exclusive)
+}
+
+pub spec fn PartMap.can_lend(self, path: [Text], mode: Mode) -> Bool {
+  if mode is :shared { @can_share(path) } else { @can_take(path) }
+}
+
+pub spec fn PartMap.has_same_loans(self, other: PartMap<Tag>) -> Bool {
+  identical(@shared, other.shared) and identical(@exclusive, other.exclusive)
+}
+
+// Whether two maps have the same loans, apart from those in one mode on one path.
+pub spec fn PartMap.has_same_loans_except(
+  self,
+  other: PartMap<Tag>,
+  path: [Text],
+  mode: Mode,
+) -> Bool {
+  every each_path: List<Text>, each_mode: Mode {
+    (each_path == path and each_mode == mode)
+      or identical(@loans_on(each_path, each_mode), other.loans_on(each_path, each_mode))
+  }
+}
+
+// A take that overlaps a declared part leaves something in it missing.
+proof fn PartMap.finds_missing(self, path: [Text]) {
+  require @is_declared(path)
+  claim every held: List<Text> {
+    if overlap(held, path)
+        and @taken.at(held).size > 0
+        and (not held.is_prefix_of(path) or @taken.cover(path) is not none) {
+      not @is_complete(path)
+    }
+  }
+}
