@@ -46,6 +46,21 @@ pub type PartMap<Tag: Owned + Copy> {
     }
   }
   claim every name: Text { @values.has(name) == @declarations.has(name) }
+  // Each record is of an earlier operation, of the right kind, on that part or else an ancestor.
+  claim every name, declaration in @declarations {
+    declaration.action is :declare
+      and declaration.path == [name]
+      and declaration.number <= @last_number
+  }
+  claim every path: List<Text> {
+    if @taken.cover(path) is some(hold) {
+      hold.action is :take and hold.path.is_prefix_of(path) and hold.number <= @last_number
+    }
+  }
+  claim every path: List<Text> {
+    are_loans(@exclusive.at(path), path, :exclusive, @last_number)
+      and are_loans(@shared.at(path), path, :shared, @last_number)
+  }
 
 pub fn PartMap.new() -> PartMap<Tag> {
   claim every path: List<Text> { not result.is_declared(path) }
@@ -64,6 +79,7 @@ pub fn PartMap.new() -> PartMap<Tag> {
 pub fn PartMap.declare(edit self, name: Text, shape: Shape, take tag: Tag) fails Refusal<Tag> {
   claim fails == (old self).is_declared([name])
   claim if fails { identical(self, old self) }
+  claim if fails Refusal(refusal) { @explains(refusal, :declare, [name]) }
   claim if succeeds { @can_take([name]) }
   claim identical(@taken, old @taken) and @has_same_loans(old self)
 
@@ -84,12 +100,15 @@ pub fn PartMap.declare(edit self, name: Text, shape: Shape, take tag: Tag) fails
 // Takes a part, and all that's in it. It's refused if any of that is missing or lent.
 pub fn PartMap.take(edit self, path: [Text], take tag: Tag) fails Refusal<Tag> | Mistake {
   claim succeeds == (old self).can_take(path)
+  claim (fails Mistake) == not @is_declared(path)
+  claim if fails Refusal(refusal) { @explains(refusal, :take, path) }
   claim if fails { identical(self, old self) }
   claim identical(@values, old @values) and @has_same_loans(old self)
+  claim if succeeds { @last_number == old @last_number + 1 }
   claim if succeeds {
     every other: List<Text> {
       if path.is_prefix_of(other) {
-        @taken_by(other) is some(operation) and operation.number == @last_number
+        @taken_by(other) is some(hold) and @is_newest(hold.value, path, old tag)
       } else {
         identical(@taken_by(other), (old self).taken_by(other))
       }
@@ -104,11 +123,11 @@ pub fn PartMap.take(edit self, path: [Text], take tag: Tag) fails Refusal<Tag> |
 // Makes a part present again, with all that's in it. If it was taken as part of a larger whole, the
 // rest of that stays missing. It's refused if any of the part is lent.
 pub fn PartMap.refill(edit self, path: [Text]) fails Refusal<Tag> | Mistake {
-  claim succeeds
-    == ((old self).is_declared(path)
-      and not (old self).is_complete(path)
-      and (old self).is_unlent(path, :shared)
-      and (old self).is_unlent(path, :exclusive))
+  spec is_unlent = (old self).is_unlent(path, :shared) and (old self).is_unlent(path, :exclusive)
+
+  claim succeeds == (@is_declared(path) and is_unlent and not (old self).is_complete(path))
+  claim (fails Refusal) == (@is_declared(path) and not is_unlent)
+  claim if fails Refusal(refusal) { @explains(refusal, :refill, path) }
   claim if fails { identical(self, old self) }
   claim identical(@values, old @values) and @has_same_loans(old self)
   claim if succeeds {
@@ -132,12 +151,16 @@ pub fn PartMap.refill(edit self, path: [Text]) fails Refusal<Tag> | Mistake {
 pub fn PartMap.lend(edit self, path: [Text], mode: Mode, take tag: Tag) -> ignorable Int
     fails Refusal<Tag> | Mistake {
   claim succeeds == (old self).can_lend(path, mode)
+  claim (fails Mistake) == not @is_declared(path)
+  claim if fails Refusal(refusal) { @explains(refusal, :lend(mode), path) }
   claim if fails { identical(self, old self) }
   claim identical(@values, old @values) and identical(@taken, old @taken)
   claim @has_same_loans_except(old self, path, mode)
+  claim if succeeds { @last_number == old @last_number + 1 }
   claim if succeeds {
     @loans_on(path, mode).last() is some(loan)
       and loan.number == result
+      and @is_newest(loan.value, path, old tag)
       and identical(@loans_on(path, mode), (old self).loans_on(path, mode) + [loan])
   }
 
@@ -165,6 +188,7 @@ pub fn PartMap.return_loan(edit self, path: [Text], number: Int? = none) -> igno
   spec chosen = before.find_last_where(loan => number is none or number == loan.number)
 
   claim succeeds == (chosen is not none)
+  claim if fails Refusal(refusal) { @explains(refusal, :return_loan, path) }
   claim if fails { identical(self, old self) }
   claim identical(@values, old @values) and identical(@taken, old @taken)
   claim @has_same_loans_except(old self, path, mode)
@@ -187,6 +211,8 @@ pub fn PartMap.return_loan(edit self, path: [Text], number: Int? = none) -> igno
 // Returns the refusal that `take` would fail with, or none if it would succeed.
 pub fn PartMap.why_not_take(self, path: [Text]) -> Refusal<Tag>? fails Mistake {
   claim (succeeds and result is none) == @can_take(path)
+  claim succeeds == @is_declared(path)
+  claim if succeeds and result is some(refusal) { @explains(refusal, :take, path) }
 
   @refusal(:take, path)
 }
@@ -194,6 +220,8 @@ pub fn PartMap.why_not_take(self, path: [Text]) -> Refusal<Tag>? fails Mistake {
 // Returns the refusal that `lend` would fail with, or none if it would succeed.
 pub fn PartMap.why_not_lend(self, path: [Text], mode: Mode) -> Refusal<Tag>? fails Mistake {
   claim (succeeds and result is none) == @can_lend(path, mode)
+  claim succeeds == @is_declared(path)
+  claim if succeeds and result is some(refusal) { @explains(refusal, :lend(mode), path) }
 
   @refusal(:lend(mode), path)
 }
@@ -213,6 +241,7 @@ fn PartMap.check(self, action: Action, path: [Text]) fails Refusal<Tag> | Mistak
 // of everything but a refill.
 fn PartMap.refusal(self, action: Action, path: [Text]) -> Refusal<Tag>? fails Mistake {
   claim succeeds == @is_declared(path)
+  claim if succeeds and result is some(refusal) { @explains(refusal, action, path) }
   claim if succeeds {
     (result is none)
       == (@is_unlent(path, :exclusive)

@@ -43,6 +43,47 @@ pub spec fn PartMap.can_lend(self, path: [Text], mode: Mode) -> Bool {
   if mode is :shared { @can_share(path) } else { @can_take(path) }
 }
 
+// Whether a refusal is about this request, and blames an earlier operation on an overlapping path
+// that's still in force and in the way.
+pub spec fn PartMap.explains(self, refusal: Refusal<Tag>, action: Action, path: [Text]) -> Bool {
+  cause = refusal.cause
+  is_in_the_way = match cause.action {
+    :declare =>
+      action is :declare and identical(@declarations.get(refusal.held.first() else ""), some(cause))
+    :take => action is not :refill
+      and @taken_by(refusal.held) is some(hold)
+      and identical(hold.value, cause)
+    :lend(mode) => (mode is :exclusive or action != :lend(:shared))
+      and @loans_on(refusal.held, mode).first() is some(loan)
+      and identical(loan.value, cause)
+    :refill | :return_loan => false
+  }
+
+  refusal.action == action
+    and refusal.path == path
+    and is_in_the_way
+    and cause.number <= @last_number
+    and overlap(cause.path, path)
+    and @is_declared(refusal.held)
+    and overlap(refusal.held, path)
+}
+
+// Whether this is the record of the map's latest operation, with what its caller gave.
+pub spec fn PartMap.is_newest(self, operation: Operation<Tag>, path: [Text], tag: Tag) -> Bool {
+  operation.number == @last_number and operation.path == path and identical(operation.tag, tag)
+}
+
+spec fn are_loans<Tag: Owned + Copy>(
+  loans: [Frozen<Operation<Tag>>],
+  path: [Text],
+  mode: Mode,
+  last_number: Int,
+) -> Bool {
+  every loan in loans {
+    loan.action == :lend(mode) and loan.path == path and loan.number <= last_number
+  }
+}
+
 pub spec fn PartMap.has_same_loans(self, other: PartMap<Tag>) -> Bool {
   identical(@shared, other.shared) and identical(@exclusive, other.exclusive)
 }
