@@ -8,7 +8,7 @@ pub module
 part listing, refusal, terms
 
 import ./core/marks { Marks, overlap }
-import ./core/shape { Parts, leads_somewhere, parts_at }
+import ./core/shape { Parts, extended_to_solid, leads_somewhere, leads_to_solid, parts_at }
 
 pub type Shape = shape.Shape
 pub type RepeatedName = shape.RepeatedName
@@ -103,7 +103,7 @@ pub fn PartMap.take(edit self, path: [Text], take tag: Tag) fails Refusal<Tag> |
   claim (fails Mistake) == not @is_declared(path)
   claim if fails Refusal(refusal) { @explains(refusal, :take, path) }
   claim if fails { identical(self, old self) }
-  claim identical(@values, old @values) and @has_same_loans(old self)
+  claim @has_same_values(old self) and @has_same_loans(old self)
   claim if succeeds { @last_number == old @last_number + 1 }
   claim if succeeds {
     every other: List<Text> {
@@ -129,7 +129,7 @@ pub fn PartMap.refill(edit self, path: [Text]) fails Refusal<Tag> | Mistake {
   claim (fails Refusal) == (@is_declared(path) and not is_unlent)
   claim if fails Refusal(refusal) { @explains(refusal, :refill, path) }
   claim if fails { identical(self, old self) }
-  claim identical(@values, old @values) and @has_same_loans(old self)
+  claim @has_same_values(old self) and @has_same_loans(old self)
   claim if succeeds {
     every other: List<Text> {
       if overlap(path, other) {
@@ -154,7 +154,7 @@ pub fn PartMap.lend(edit self, path: [Text], mode: Mode, take tag: Tag) -> ignor
   claim (fails Mistake) == not @is_declared(path)
   claim if fails Refusal(refusal) { @explains(refusal, :lend(mode), path) }
   claim if fails { identical(self, old self) }
-  claim identical(@values, old @values) and identical(@taken, old @taken)
+  claim @has_same_values(old self) and identical(@taken, old @taken)
   claim @has_same_loans_except(old self, path, mode)
   claim if succeeds { @last_number == old @last_number + 1 }
   claim if succeeds {
@@ -190,7 +190,7 @@ pub fn PartMap.return_loan(edit self, path: [Text], number: Int? = none) -> igno
   claim succeeds == (chosen is not none)
   claim if fails Refusal(refusal) { @explains(refusal, :return_loan, path) }
   claim if fails { identical(self, old self) }
-  claim identical(@values, old @values) and identical(@taken, old @taken)
+  claim @has_same_values(old self) and identical(@taken, old @taken)
   claim @has_same_loans_except(old self, path, mode)
   claim if succeeds and chosen is some(index) {
     identical(result, before[index].value)

@@ -6,6 +6,11 @@ pub spec fn PartMap.is_declared(self, path: [Text]) -> Bool {
   path.size > 0 and leads_somewhere(@values, path)
 }
 
+// Whether a path names one of the smallest parts, which have none of their own.
+pub spec fn PartMap.is_solid(self, path: [Text]) -> Bool {
+  path.size > 0 and leads_to_solid(@values, path)
+}
+
 // The take that has left all of a part missing, whether it was of that part or of an ancestor.
 pub spec fn PartMap.taken_by(self, path: [Text]) -> Frozen<Operation<Tag>>? { @taken.cover(path) }
 
@@ -84,6 +89,10 @@ spec fn are_loans<Tag: Owned + Copy>(
   }
 }
 
+pub spec fn PartMap.has_same_values(self, other: PartMap<Tag>) -> Bool {
+  identical(@values, other.values)
+}
+
 pub spec fn PartMap.has_same_loans(self, other: PartMap<Tag>) -> Bool {
   identical(@shared, other.shared) and identical(@exclusive, other.exclusive)
 }
@@ -110,5 +119,29 @@ proof fn PartMap.finds_missing(self, path: [Text]) {
         and (not held.is_prefix_of(path) or @taken.cover(path) is not none) {
       not @is_complete(path)
     }
+  }
+}
+
+// A proof can imagine a shape that's deeper than any list is long, though no memory could hold one.
+pub spec fn PartMap.paths_fit_in_lists(self) -> Bool {
+  every path: List<Text> { extended_to_solid(@values, path).size <= 1 << 48 }
+}
+
+// A whole is complete if none of its smallest parts is missing.
+pub proof fn PartMap.smallest_parts_decide(self, whole: [Text]) {
+  require @paths_fit_in_lists()
+  require every smallest: List<Text> {
+    if whole.is_prefix_of(smallest) and @is_solid(smallest) { @taken_by(smallest) is none }
+  }
+
+  claim @is_complete(whole)
+
+  prove every inner: List<Text> {
+    if whole.is_prefix_of(inner) and @is_declared(inner) { @taken_by(inner) is none }
+  } by {
+    spec smallest = extended_to_solid(@values, inner)
+    @taken.covers_inside(inner, smallest)
+    prove whole.is_prefix_of(smallest) and @is_solid(smallest)
+    prove @taken_by(smallest) is none
   }
 }

@@ -193,3 +193,13 @@ pub spec fn Marks.cover_depth(self, path: [Text]) -> Int {
   part = @parts.get(path[0]) else return 0
   1 + part.cover_depth(path[1..])
 }
+
+// A mark that covers a whole covers everything in it.
+pub proof fn Marks.covers_inside(self, outer: [Text], inner: [Text]) {
+  require outer.is_prefix_of(inner)
+  claim if @cover(outer) is not none { @cover(inner) is not none }
+
+  if outer.size > 0 and @parts.get(outer[0]) is some(part) {
+    part.covers_inside(outer[1..], inner[1..])
+  }
+}

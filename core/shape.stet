@@ -50,3 +50,33 @@ pub spec fn leads_somewhere(parts: Parts, path: [Text]) -> Bool {
   shape = parts.get(path[0]) else return false
   leads_somewhere(shape.parts.value, path[1..])
 }
+
+// Whether a path names a part that has no parts of its own.
+pub spec fn leads_to_solid(parts: Parts, path: [Text]) -> Bool {
+  claim if result { leads_somewhere(parts, path) }
+
+  if path.is_empty() { return parts.is_empty() }
+  shape = parts.get(path[0]) else return false
+  leads_to_solid(shape.parts.value, path[1..])
+}
+
+// Extends a path until it names a part that has no parts of its own.
+pub spec fn extended_to_solid(parts: Parts, path: [Text]) -> [Text] {
+  claim if leads_somewhere(parts, path) {
+    path.is_prefix_of(result) and leads_to_solid(parts, result)
+  }
+
+  if path.is_empty() {
+    return if parts.is_empty() { [] } else { [parts.key_at(0)] + parts.value_at(0).first_solid() }
+  }
+
+  shape = parts.get(path[0]) else return []
+  [path[0]] + extended_to_solid(shape.parts.value, path[1..])
+}
+
+spec fn Shape.first_solid(self) -> [Text] {
+  claim leads_to_solid(@parts.value, result)
+
+  if @parts.is_empty() { return [] }
+  [@parts.key_at(0)] + @parts.value_at(0).first_solid()
+}

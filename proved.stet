@@ -1,0 +1,52 @@
+// Laws about several calls. This file is only here for its proofs, and users can't import it.
+
+import ./core/marks { overlap }
+import ./movable_parts { Mistake, Mode, PartMap }
+
+pub type Change = take | refill | lend(Mode) | return_loan(Int?)
+
+// Whatever is done to one part, a part beside it can be taken or lent exactly when it could before.
+pub fn change_beside(edit map: PartMap<Text>, change: Change, path: [Text], sibling: [Text]) {
+  claim if not overlap(path, sibling) {
+    map.can_take(sibling) == (old map).can_take(sibling)
+      and map.can_share(sibling) == (old map).can_share(sibling)
+  }
+
+  match change {
+    :take => map.take(path, "")
+    :refill => map.refill(path)
+    :lend(mode) => map.lend(path, mode, "")
+    :return_loan(number) => map.return_loan(path, number)
+  }
+}
+
+// A whole that isn't lent can be taken again after any refills, in any order and of any size, that
+// between them include each of its smallest missing parts.
+pub fn refill_all(edit map: PartMap<Text>, whole: [Text], refills: [List<Text>]) {
+  proved require map.is_declared(whole) and map.paths_fit_in_lists()
+  proved require map.is_unlent(whole, :shared) and map.is_unlent(whole, :exclusive)
+  proved require every path in refills { whole.is_prefix_of(path) and map.is_declared(path) }
+  proved require every smallest: List<Text> {
+    if whole.is_prefix_of(smallest)
+        and map.is_solid(smallest)
+        and map.taken_by(smallest) is not none {
+      any path in refills { path.is_prefix_of(smallest) }
+    }
+  }
+
+  claim succeeds and map.can_take(whole)
+
+  for done, path in refills {
+    invariant map.has_same_values(old map) and map.has_same_loans(old map)
+    invariant every smallest: List<Text> {
+      if map.is_solid(smallest) and map.taken_by(smallest) is not none {
+        (old map).taken_by(smallest) is not none
+          and every earlier in refills[..done] { not earlier.is_prefix_of(smallest) }
+      }
+    }
+
+    map.refill(path) catch Mistake.nothing_missing(_) {}
+  }
+
+  proof map.smallest_parts_decide(whole)
+}
