@@ -7,6 +7,8 @@ pub module
 
 part listing, refusal, terms
 
+must only panic explicitly
+
 import ./core/marks { Marks, overlap }
 import ./core/shape { Parts, extended_to_solid, leads_somewhere, leads_to_solid, parts_at }
 
