@@ -13,3 +13,11 @@
 4. Once I've refilled every missing part, I can use the whole again.
 5. A refusal changes nothing, and points to an earlier operation that's still in the way, on that part, an ancestor or a descendant.
 6. A value is shown in parts only where they differ, and as one again when they agree.
+
+## Other rules
+- If several operations are in the way, a refusal names an exclusive loan before a shared one, and a loan before a take. Within one kind it prefers the outermost ancestor, and the oldest loan of a path. Among descendants it may name any, but the same calls always give the same answer.
+- Only declarations, takes and loans that succeed are numbered, since nothing else can cause a refusal.
+- A part whose parts are all lent is listed as lent, but each of those loans is still returned by its own path.
+- Entries come in the order in which values and parts were declared.
+- Two parts of one shape can't have the same name.
+- Messages join a path's names with dots, and quote a name that's empty or has a dot or a quote in it.

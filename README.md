@@ -1,3 +1,76 @@
 # movable_parts
 
-A map over nested paths that tracks which parts of a structured value are present, taken or lent out, and explains why a part can't be used.
+A map over nested paths that tracks which parts of a structured value are present, taken or lent out, and explains why a part can't be used. It suits a checker for moves and borrows, or an editor that checks out the parts of an assembly.
+
+Add it to a program with `stet add DIR local/movable_parts`, where DIR is this folder.
+
+```stet
+import local/movable_parts { PartMap, Refusal, Shape }
+
+fn main() {
+  engine = Shape.of(["piston", "valve"])
+  car = Shape.nested([("engine", engine), ("radio", Shape.solid())])
+
+  // Each declaration, take and loan has a tag of any type, which comes back in a refusal.
+  var parts = PartMap<Text>.new()
+  parts.declare("car", car, "by the factory")
+  parts.take(["car", "engine", "valve"], "by Ann")
+  parts.lend(["car", "radio"], :exclusive, "to Bo")  // A sibling isn't blocked.
+  parts.return_loan(["car", "radio"])
+
+  parts.take(["car"], "by Cy") catch Refusal(refusal) {
+    Console.print("{refusal}")  // can't take car: car.engine.valve was taken (by Ann)
+  }
+
+  parts.refill(["car", "engine", "valve"])
+  Console.print("{parts.status(["car"])}")  // present
+}
+```
+
+demo/main.stet is a longer example: a checker for a tiny language, whose tags are line numbers.
+
+## Calls
+A path is a list of names: that of a value, and then one for each level of its parts. A name may be any text. Two paths *overlap* if they're the same, or one is an ancestor of the other.
+
+| Call | What it does | It's refused by |
+|-|-|-|
+| `declare(name, shape, tag)` | Adds a value, with every part present. | An earlier declaration of that name |
+| `take(path, tag)` | Makes a part missing, with all that's in it. | Anything in it that's missing, or an overlapping loan |
+| `refill(path)` | Makes all of a part present. If it was taken in a larger whole, the rest stays missing. | An overlapping loan |
+| `lend(path, :exclusive, tag)` | Lends a part, and returns the loan's number. | The same as `take` |
+| `lend(path, :shared, tag)` | Lends a part that others may share, and returns the loan's number. | Anything in it that's missing, or an overlapping exclusive loan |
+| `return_loan(path)`, `return_loan(path, number)` | Ends the newest loan on exactly that path, or the one with that number, and returns it. | An overlapping take or loan, if the path has no loan of its own |
+
+A call that fails changes nothing. It fails with one of these, and both print as a sentence:
+- A `Refusal`, if an earlier operation is in the way. Its `cause` has that operation's `number`, `action`, `path` and `tag`, and `held` is a part that the cause still holds.
+- A `Mistake`, if nothing is to blame: `unknown_path`, `nothing_missing` from a refill, or `nothing_lent` or `unknown_loan` from a return.
+
+| Question | Answer |
+|-|-|
+| `why_not_take(path)`, `why_not_lend(path, mode)` | The refusal that the call would get, or none. A whole is intact if `why_not_take` returns none. |
+| `status(path)` | `:present`, `:taken` or `:lent(mode)` if all of its parts agree, and otherwise `:mixed`. |
+| `entries(path)`, `entries()` | Paths and their statuses, for one part or every value. A whole is one entry if its parts agree, and is expanded if they differ. |
+| `holds(path)`, `holds()` | Every take and loan that still holds some of it, oldest first. |
+| `has(path)` | Whether the path was declared. |
+
+To follow two branches of a program, copy the map. There's no call that merges two maps, or that removes a value.
+
+## Costs
+A map stores only its declarations and what's taken or lent now. Shapes are shared, so one with 2^100 parts costs no more than its description. A change or a `why_not` question follows one path, and takes about a microsecond in a value with 200,000 parts. But the first refill inside a taken whole also visits the siblings along its path, and a return by number passes the other loans of that same path. `status`, `entries` and `holds` visit what's expanded.
+
+The calls recurse once for each level of a shape. In a native program 100,000 levels work, and 200,000 run out of stack, which is a panic. A browser's stack is far smaller.
+
+## What's proved
+- `take` succeeds exactly when the path is declared, nothing in it is missing, and no loan overlaps it. `declare`, `lend`, `refill` and `return_loan` likewise succeed exactly when the rules above say so, and the `why_not` questions agree with `take` and `lend`.
+- An exclusive loan never overlaps another loan, and nothing is both lent and missing.
+- Taking, refilling, lending or returning a part never changes whether a part beside it can be taken or lent.
+- A whole that isn't lent can be taken once all of its smallest missing parts have been refilled, in any order and any grouping.
+- A call that fails changes nothing. A refusal's cause is an earlier operation on an overlapping path, which is still in force and conflicts with the request.
+- The map's storage never keeps a branch that has no take or loan in it.
+
+These are proved for tags of Int, Text and the demo's record, and are about calls that return.
+
+## What's only tested
+- `status`, `entries` and `holds`, and so the way that entries fold. They're compared, along with the other calls, with a plain model, on generated shapes and steps and on every run of four steps on a small value (tests/model.tests).
+- Building shapes, the wording of messages, and which `Mistake` a call reports.
+- Very wide, very deep and very many values (test/large.stet).
