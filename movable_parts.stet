@@ -82,7 +82,14 @@ pub fn PartMap.declare(edit self, name: Text, shape: Shape, take tag: Tag) fails
   claim fails == (old self).is_declared([name])
   claim if fails { identical(self, old self) }
   claim if fails Refusal(refusal) { @explains(refusal, :declare, [name]) }
-  claim if succeeds { @can_take([name]) }
+  claim if succeeds {
+    identical(@values.get(name), some(shape)) and @can_take([name])
+  }
+
+  claim every other: Text {
+    other == name or identical(@values.get(other), (old @values).get(other))
+  }
+
   claim identical(@taken, old @taken) and @has_same_loans(old self)
 
   if @declarations.get(name) is some(earlier) {

@@ -174,7 +174,14 @@ fn explore(parts: PartMap<Int>, model: Model, steps_left: Int) {
   expect_agreement(parts, model)
   if steps_left == 0 { return }
   for path in model.paths {
-    for step in [Step.take, :refill, :lend(:shared), :lend(:exclusive), :return_oldest] {
+    for step in [
+      Step.take,
+      :refill,
+      :lend(:shared),
+      :lend(:exclusive),
+      :return_newest,
+      :return_oldest,
+    ] {
       var next_parts = copy parts, next_model = copy model
       run(edit next_parts, edit next_model, step, path, steps_left)
       if next_model.holds != model.holds { explore(next_parts, next_model, steps_left - 1) }
