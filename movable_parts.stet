@@ -150,7 +150,6 @@ pub fn PartMap.refill(edit self, path: [Text]) fails Refusal<Tag> | Mistake {
   }
 
   @check(:refill, path)
-  proof @finds_missing(path)
   if @taken.find_overlap(path) is none { fail Mistake.nothing_missing(path) }
   @taken.clear(path, @values)
 }
@@ -264,7 +263,6 @@ fn PartMap.refusal(self, action: Action, path: [Text]) -> Refusal<Tag>? fails Mi
     return refusal
   }
 
-  proof @finds_missing(path)
   if action is :refill { none } else { refusal_by(@taken, action, path) }
 }
 

@@ -37,7 +37,6 @@ pub fn refill_all(edit map: PartMap<Text>, whole: [Text], refills: [List<Text>])
   claim succeeds and map.can_take(whole)
 
   for done, path in refills {
-    invariant map.has_same_values(old map) and map.has_same_loans(old map)
     invariant every smallest: List<Text> {
       if map.is_solid(smallest) and map.taken_by(smallest) is not none {
         (old map).taken_by(smallest) is not none

@@ -110,18 +110,6 @@ pub spec fn PartMap.has_same_loans_except(
   }
 }
 
-// A take that overlaps a declared part leaves something in it missing.
-proof fn PartMap.finds_missing(self, path: [Text]) {
-  require @is_declared(path)
-  claim every held: List<Text> {
-    if overlap(held, path)
-        and @taken.at(held).size > 0
-        and (not held.is_prefix_of(path) or @taken.cover(path) is not none) {
-      not @is_complete(path)
-    }
-  }
-}
-
 // A proof can imagine a shape that's deeper than any list is long, though no memory could hold one.
 pub spec fn PartMap.paths_fit_in_lists(self) -> Bool {
   every path: List<Text> { extended_to_solid(@values, path).size <= 1 << 48 }
@@ -141,7 +129,5 @@ pub proof fn PartMap.smallest_parts_decide(self, whole: [Text]) {
   } by {
     spec smallest = extended_to_solid(@values, inner)
     @taken.covers_inside(inner, smallest)
-    prove whole.is_prefix_of(smallest) and @is_solid(smallest)
-    prove @taken_by(smallest) is none
   }
 }
