@@ -5,6 +5,7 @@
 - **May a part be refilled when nothing in it is missing?** We say no, since that's a second check-in, or an overwrite that would lose a resource. A whole that's only partly missing may be refilled in one call.
 - **What does a refusal point to when no earlier operation is in the way?** That's so for an unknown path, a refill with nothing missing, and a return with nothing lent. We report these as a `Mistake`, apart from a `Refusal`, which always has a cause.
 - **Which loan does a return by path end, if that path has several shared ones?** The newest, unless the caller gives a loan's number.
+- **Is a take that's been partly refilled still an "ancestor" when a refusal picks its cause?** Only for a part that it holds all of. So if I take car, refill its engine and take the engine again, a take of car may blame either take. Always blaming the outer one would need a search of the parts, or an index of them.
 
 ## Rules that must always hold
 1. I can take a whole only when all its parts are present and none is lent.
@@ -15,7 +16,7 @@
 6. A value is shown in parts only where they differ, and as one again when they agree.
 
 ## Other rules
-- If several operations are in the way, a refusal names an exclusive loan before a shared one, and a loan before a take. Within one kind it prefers the outermost ancestor, and the oldest loan of a path. Among descendants it may name any, but the same calls always give the same answer.
+- If several operations are in the way, a refusal names an exclusive loan before a shared one, and a loan before a take. Within one kind it prefers the outermost ancestor, and the oldest loan of a path. A take that's been partly refilled ranks by the parts that it still holds. Among descendants it may name any, but the same calls always give the same answer.
 - Only declarations, takes and loans that succeed are numbered, since nothing else can cause a refusal.
 - A part whose parts are all lent is listed as lent, but each of those loans is still returned by its own path.
 - Entries come in the order in which values and parts were declared.

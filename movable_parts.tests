@@ -134,6 +134,47 @@ test "a missing part can't be lent" {
     == "can't lend car: car.wheels.back was taken (20)"
 }
 
+test "an exclusive loan is named before a shared one, and a loan before a take" {
+  var parts = garage()
+  (car, engine, wheels, radio) = (at("car"), at("car.engine"), at("car.wheels"), at("car.radio"))
+
+  // The order of causes mustn't depend on which came first.
+  for tag in each([20, 30, 40], [40, 30, 20], [30, 40, 20]) {
+    match tag {
+      20 => parts.take(engine, tag)
+      30 => parts.lend(wheels, :shared, tag)
+      else => parts.lend(radio, :exclusive, tag)
+    }
+  }
+
+  expect parts.why_not_take(car)?.cause.tag == 40
+  expect outcome(() => parts.refill(car)) == "can't refill car: car.radio was lent exclusively (40)"
+  parts.return_loan(radio)
+  expect parts.why_not_take(car)?.cause.tag == 30
+  expect parts.why_not_lend(car, :shared)?.cause.tag == 20
+  parts.return_loan(wheels)
+  expect parts.why_not_take(car)?.cause.tag == 20
+}
+
+test "among shared loans, the oldest on the outermost ancestor is named" {
+  var parts = garage()
+  for line, path in ["car.engine.valve", "car.engine", "car", "car"] {
+    parts.lend(at(path), :shared, line)
+  }
+
+  expect parts.why_not_take(at(each("car", "car.engine", "car.engine.valve")))?.cause.tag == 2
+}
+
+test "a take that's partly refilled ranks by the parts that it still holds" {
+  var parts = garage()
+  parts.take(at("car"), 20)
+  parts.refill(at("car.engine"))
+  parts.take(at("car.engine"), 30)
+  parts.refill(at("car.radio"))
+  refusal = try parts.why_not_take(at("car"))
+  expect [(20, at("car.wheels")), (30, at("car.engine"))].has((refusal.cause.tag, refusal.held))
+}
+
 test "shared loans of one part are returned newest first, or by number" {
   var parts = garage()
   radio = at("car.radio")

@@ -26,12 +26,27 @@ fn Model.holding(self, path: [Text]) -> List<Operation<Int>> {
   @holds.filter(hold => hold.leaves.any(leaf => is_within(leaf, path))).map(hold => hold.operation)
 }
 
+fn Model.holds_all_of(self, operation: Operation<Int>, path: [Text]) -> Bool {
+  @leaves(path).all(leaf => @holding(leaf).has(operation))
+}
+
 fn Model.blockers(self, action: Action, path: [Text]) -> List<Operation<Int>> {
   @holding(path).filter(earlier => match action {
     :lend(:shared) => earlier.action != :lend(:shared)
     :refill => earlier.action != :take
     else => true
   })
+}
+
+// The blockers that a refusal may name, by the order of causes in NOTES.md.
+fn Model.causes(self, action: Action, path: [Text]) -> List<Operation<Int>> {
+  blockers = @blockers(action, path)
+  kinds = [Action.lend(:exclusive), :lend(:shared), :take]
+  kind = kinds.first_where(wanted => blockers.any(held => held.action == wanted)) else return []
+  rivals = blockers.filter(held => held.action == kind)
+  above = rivals.filter(held => is_within(path, held.path) and @holds_all_of(held, path))
+  if above.min_by(held => (held.path.size, held.number)) is some(outermost) { return [outermost] }
+  rivals.filter(held => rivals.all(other => other.path != held.path or other.number >= held.number))
 }
 
 fn Model.hold(edit self, action: Action, path: [Text], tag: Int) {
@@ -92,9 +107,13 @@ fn expect_refusal(
   before = copy parts
   call(edit parts) catch Refusal(refusal) {
     expect refusal.action == action and refusal.path == path
-    expect model.blockers(action, path).has(refusal.cause)
+    expect model.causes(action, path).has(refusal.cause)
     expect is_within(path, refusal.held) or is_within(refusal.held, path)
-    expect model.leaves(refusal.held).all(leaf => model.holding(leaf).has(refusal.cause))
+    expect model.holds_all_of(refusal.cause, refusal.held)
+    expect (refusal.held == refusal.cause.path)
+      == model.holds_all_of(refusal.cause, refusal.cause.path)
+    if action is :take { expect before.why_not_take(path) == refusal }
+    if action is :lend(mode) { expect before.why_not_lend(path, mode) == refusal }
     expect parts.entries() == before.entries() and parts.holds() == before.holds()
     return
   }
