@@ -111,6 +111,10 @@ pub fn PartMap.take(edit self, path: [Text], take tag: Tag) fails Refusal<Tag> |
   claim succeeds == (old self).can_take(path)
   claim (fails Mistake) == not @is_declared(path)
   claim if fails Refusal(refusal) { @explains(refusal, :take, path) }
+  claim if fails Refusal(refusal) and @why_not_take(path) returns why {
+    identical(why, some(refusal))
+  }
+
   claim if fails { identical(self, old self) }
   claim @has_same_values(old self) and @has_same_loans(old self)
   claim if succeeds { @last_number == old @last_number + 1 }
@@ -161,6 +165,10 @@ pub fn PartMap.lend(edit self, path: [Text], mode: Mode, take tag: Tag) -> ignor
   claim succeeds == (old self).can_lend(path, mode)
   claim (fails Mistake) == not @is_declared(path)
   claim if fails Refusal(refusal) { @explains(refusal, :lend(mode), path) }
+  claim if fails Refusal(refusal) and @why_not_lend(path, mode) returns why {
+    identical(why, some(refusal))
+  }
+
   claim if fails { identical(self, old self) }
   claim @has_same_values(old self) and identical(@taken, old @taken)
   claim @has_same_loans_except(old self, path, mode)

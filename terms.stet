@@ -49,7 +49,7 @@ pub spec fn PartMap.can_lend(self, path: [Text], mode: Mode) -> Bool {
 }
 
 // Whether a refusal is about this request, and blames an earlier operation on an overlapping path
-// that's still in force and in the way.
+// that's still in force and in the way, and that no other comes before in the order of causes.
 pub spec fn PartMap.explains(self, refusal: Refusal<Tag>, action: Action, path: [Text]) -> Bool {
   cause = refusal.cause
   is_in_the_way = match cause.action {
@@ -67,10 +67,29 @@ pub spec fn PartMap.explains(self, refusal: Refusal<Tag>, action: Action, path: 
   refusal.action == action
     and refusal.path == path
     and is_in_the_way
+    and @has_first_cause(refusal)
     and cause.number <= @last_number
     and overlap(cause.path, path)
     and @is_declared(refusal.held)
     and overlap(refusal.held, path)
+}
+
+// The order of causes: an exclusive loan, then a shared one, then a take, and within one kind the
+// outermost ancestor.
+pub spec fn PartMap.has_first_cause(self, refusal: Refusal<Tag>) -> Bool {
+  path = refusal.path
+  match refusal.cause.action {
+    :lend(mode) => (mode is :exclusive or @is_unlent(path, :exclusive))
+      and every outer: List<Text> {
+        if outer.is_prefix_of(path) and @loans_on(outer, mode).size > 0 {
+          refusal.cause.path.is_prefix_of(outer)
+        }
+      }
+    :take => @is_unlent(path, :exclusive)
+      and (refusal.action == :lend(:shared) or @is_unlent(path, :shared))
+      and if @taken_by(path) is some(hold) { identical(hold.value, refusal.cause) }
+    :declare | :refill | :return_loan => true
+  }
 }
 
 // Whether this is the record of the map's latest operation, with what its caller gave.

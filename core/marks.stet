@@ -49,8 +49,14 @@ pub fn Marks.find_overlap(self, path: [Text]) -> List<Text>? {
     overlap(found, path) and @at(found).size > 0 and identical(@cover(found), some(@at(found)[0]))
   }
 
-  claim if result is some(found) and found.is_prefix_of(path) {
+  claim if result is some(found) and (found.is_prefix_of(path) or @cover(path) is not none) {
     identical(@cover(path), @cover(found))
+  }
+
+  claim if result is some(found) {
+    every outer: List<Text> {
+      if outer.is_prefix_of(path) and @at(outer).size > 0 { found.is_prefix_of(outer) }
+    }
   }
 
   claim if result is none {
