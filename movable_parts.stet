@@ -110,6 +110,7 @@ pub fn PartMap.declare(edit self, name: Text, shape: Shape, take tag: Tag) fails
 pub fn PartMap.take(edit self, path: [Text], take tag: Tag) fails Refusal<Tag> | Mistake {
   claim succeeds == (old self).can_take(path)
   claim (fails Mistake) == not @is_declared(path)
+  claim if fails Mistake(mistake) { mistake == :unknown_path(path) }
   claim if fails Refusal(refusal) { @explains(refusal, :take, path) }
   claim if fails Refusal(refusal) and @why_not_take(path) returns why {
     identical(why, some(refusal))
@@ -140,6 +141,11 @@ pub fn PartMap.refill(edit self, path: [Text]) fails Refusal<Tag> | Mistake {
 
   claim succeeds == (@is_declared(path) and is_unlent and not (old self).is_complete(path))
   claim (fails Refusal) == (@is_declared(path) and not is_unlent)
+  claim if fails Mistake(mistake) {
+    mistake
+      == if @is_declared(path) { Mistake.nothing_missing(path) } else { Mistake.unknown_path(path) }
+  }
+
   claim if fails Refusal(refusal) { @explains(refusal, :refill, path) }
   claim if fails { identical(self, old self) }
   claim @has_same_values(old self) and @has_same_loans(old self)
@@ -164,6 +170,7 @@ pub fn PartMap.lend(edit self, path: [Text], mode: Mode, take tag: Tag) -> ignor
     fails Refusal<Tag> | Mistake {
   claim succeeds == (old self).can_lend(path, mode)
   claim (fails Mistake) == not @is_declared(path)
+  claim if fails Mistake(mistake) { mistake == :unknown_path(path) }
   claim if fails Refusal(refusal) { @explains(refusal, :lend(mode), path) }
   claim if fails Refusal(refusal) and @why_not_lend(path, mode) returns why {
     identical(why, some(refusal))
@@ -204,6 +211,19 @@ pub fn PartMap.return_loan(edit self, path: [Text], number: Int? = none) -> igno
   spec chosen = before.find_last_where(loan => number is none or number == loan.number)
 
   claim succeeds == (chosen is not none)
+  claim (fails Refusal) == (@is_declared(path) and before.is_empty() and not @can_take(path))
+  claim if fails Mistake(mistake) {
+    if not @is_declared(path) {
+      mistake == :unknown_path(path)
+    } else if before.is_empty() {
+      mistake == :nothing_lent(path)
+    } else {
+      number is some(wanted) and mistake == :unknown_loan(path, wanted)
+    }
+  }
+
+  // I'm never told that a loan of this very path is what keeps me from returning it.
+  claim if fails Refusal(refusal) { refusal.cause.action is :take or refusal.cause.path != path }
   claim if fails Refusal(refusal) { @explains(refusal, :return_loan, path) }
   claim if fails { identical(self, old self) }
   claim @has_same_values(old self) and identical(@taken, old @taken)
@@ -228,6 +248,7 @@ pub fn PartMap.return_loan(edit self, path: [Text], number: Int? = none) -> igno
 pub fn PartMap.why_not_take(self, path: [Text]) -> Refusal<Tag>? fails Mistake {
   claim (succeeds and result is none) == @can_take(path)
   claim succeeds == @is_declared(path)
+  claim if fails Mistake(mistake) { mistake == :unknown_path(path) }
   claim if succeeds and result is some(refusal) { @explains(refusal, :take, path) }
 
   @refusal(:take, path)
@@ -237,6 +258,7 @@ pub fn PartMap.why_not_take(self, path: [Text]) -> Refusal<Tag>? fails Mistake {
 pub fn PartMap.why_not_lend(self, path: [Text], mode: Mode) -> Refusal<Tag>? fails Mistake {
   claim (succeeds and result is none) == @can_lend(path, mode)
   claim succeeds == @is_declared(path)
+  claim if fails Mistake(mistake) { mistake == :unknown_path(path) }
   claim if succeeds and result is some(refusal) { @explains(refusal, :lend(mode), path) }
 
   @refusal(:lend(mode), path)
@@ -257,6 +279,7 @@ fn PartMap.check(self, action: Action, path: [Text]) fails Refusal<Tag> | Mistak
 // of everything but a refill.
 fn PartMap.refusal(self, action: Action, path: [Text]) -> Refusal<Tag>? fails Mistake {
   claim succeeds == @is_declared(path)
+  claim if fails Mistake(mistake) { mistake == :unknown_path(path) }
   claim if succeeds and result is some(refusal) { @explains(refusal, action, path) }
   claim if succeeds {
     (result is none)

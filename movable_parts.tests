@@ -82,6 +82,23 @@ test "a request that makes no sense is a mistake" {
   expect outcome(() => parts.refill(at("car"))) == "can't refill car: nothing in it is missing"
 }
 
+test "every call says which path is unknown, even below a part that's held" {
+  var parts = garage()
+  parts.take(at("car.radio"), 20)
+  loan = parts.lend(at("car.engine"), :exclusive, 30)
+  path = at(each("van", "radio", "car.radio.dial", "car.engine.belt"))
+  expect not parts.has(path)
+  expect parts.take(path, 40) fails Mistake.unknown_path(path)
+  expect parts.refill(path) fails Mistake.unknown_path(path)
+  expect parts.lend(path, :shared, 40) fails Mistake.unknown_path(path)
+  expect parts.return_loan(path, loan) fails Mistake.unknown_path(path)
+  expect parts.why_not_take(path) fails Mistake.unknown_path(path)
+  expect parts.why_not_lend(path, :shared) fails Mistake.unknown_path(path)
+  expect parts.status(path) fails Mistake.unknown_path(path)
+  expect parts.entries(path) fails Mistake.unknown_path(path)
+  expect parts.holds(path) fails Mistake.unknown_path(path)
+}
+
 data Span { line: Int, column: Int }
 
 test "a tag can be a type of the caller's, and a copy of a map goes its own way" {
@@ -187,6 +204,17 @@ test "shared loans of one part are returned newest first, or by number" {
   expect parts.why_not_take(radio)?.cause.tag == 30
   expect parts.return_loan(radio).tag == 30
   expect outcome(() => parts.return_loan(radio)) == "can't return car.radio: nothing in it is lent"
+}
+
+test "a wrong number doesn't end a path's only loan, and doesn't blame it" {
+  var parts = garage()
+  radio = at("car.radio")
+  loan = parts.lend(radio, each(Mode.all), 20)
+  sibling_loan = parts.lend(at("car.engine"), :shared, 30)
+  wrong = each(sibling_loan, 1, 0, -1, Int.max_value())
+  expect parts.return_loan(radio, wrong) fails Mistake.unknown_loan(radio, wrong)
+  expect parts.return_loan(radio, loan).tag == 20
+  expect parts.return_loan(radio, loan) fails Mistake.nothing_lent(radio)
 }
 
 test "a loan is returned by the path that it was made on" {

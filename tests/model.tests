@@ -26,6 +26,10 @@ fn Model.holding(self, path: [Text]) -> List<Operation<Int>> {
   @holds.filter(hold => hold.leaves.any(leaf => is_within(leaf, path))).map(hold => hold.operation)
 }
 
+fn Model.loans(self, path: [Text]) -> List<Operation<Int>> {
+  @holding(path).filter(held => held.path == path and held.action is :lend(_))
+}
+
 fn Model.holds_all_of(self, operation: Operation<Int>, path: [Text]) -> Bool {
   @leaves(path).all(leaf => @holding(leaf).has(operation))
 }
@@ -94,7 +98,8 @@ fn start(parents: [u8]) -> (PartMap<Int>, Model) {
   (parts, model)
 }
 
-type Step = take | refill | lend(Mode) | return_newest | return_oldest
+// `return_number` may name any operation so far, or none of them.
+type Step = take | refill | lend(Mode) | return_newest | return_oldest | return_number(u8)
 
 // Makes a call that has to be refused, because of one of the blockers, and change nothing.
 fn expect_refusal(
@@ -140,26 +145,31 @@ fn run(edit parts: PartMap<Int>, edit model: Model, step: Step, path: [Text], ta
     :refill => if not model.blockers(:refill, path).is_empty() {
       expect_refusal(edit parts, model, :refill, path, (edit map) => map.refill(path))
     } else if model.holding(path).is_empty() {
-      expect parts.refill(path) fails Mistake.nothing_missing(_)
+      expect parts.refill(path) fails Mistake.nothing_missing(path)
     } else {
       parts.refill(path)
       for edit hold in model.holds { hold.leaves.retain(leaf => not is_within(leaf, path)) }
     }
-    :return_newest | :return_oldest => {
-      loans = model.holding(path).filter(held => held.path == path and held.action is :lend(_))
-      if not loans.is_empty() {
-        loan = if step is :return_newest { loans[loans.size - 1] } else { loans[0] }
-        expect parts.return_loan(path, if step is :return_newest { none } else { loan.number })
-          == loan
-        model.holds.retain(hold => hold.operation != loan)
-      } else if model.holding(path).is_empty() {
-        expect parts.return_loan(path) fails Mistake.nothing_lent(_)
-      } else {
-        expect_refusal(edit parts, model, :return_loan, path, (edit map) => {
-          map.return_loan(path)
-        })
-      }
-    }
+    :return_newest => run_return(edit parts, edit model, path, none)
+    :return_oldest => run_return(edit parts, edit model, path, model.loans(path).first()?.number)
+    :return_number(pick) =>
+      run_return(edit parts, edit model, path, Int(pick) % (model.last_number + 2))
+  }
+}
+
+fn run_return(edit parts: PartMap<Int>, edit model: Model, path: [Text], number: Int?) {
+  loans = model.loans(path)
+  if loans.last_where(held => number is none or number == held.number) is some(loan) {
+    expect parts.return_loan(path, number) == loan
+    model.holds.retain(hold => hold.operation != loan)
+  } else if not loans.is_empty() and number is some(wrong) {
+    expect parts.return_loan(path, wrong) fails Mistake.unknown_loan(path, wrong)
+  } else if model.holding(path).is_empty() {
+    expect parts.return_loan(path, number) fails Mistake.nothing_lent(path)
+  } else {
+    expect_refusal(edit parts, model, :return_loan, path, (edit map) => {
+      map.return_loan(path, number)
+    })
   }
 }
 
@@ -200,6 +210,7 @@ fn explore(parts: PartMap<Int>, model: Model, steps_left: Int) {
       :lend(:exclusive),
       :return_newest,
       :return_oldest,
+      :return_number(1),  // That's the declaration, so it's never a loan.
     ] {
       var next_parts = copy parts, next_model = copy model
       run(edit next_parts, edit next_model, step, path, steps_left)
