@@ -27,7 +27,14 @@ pub type PartMap<Tag: Owned + Copy> {
   exclusive: Holds<Tag>,
   shared: Holds<Tag>,
   last_number: Int,
+  // Every declaration, take and loan that has succeeded. Only proofs have this, so it never grows
+  // in a running program.
+  past: ProofOnly<List<Operation<Tag>>>,
 }
+  // Operations are numbered from 1, in order, so no two ever have the same number.
+  claim @past.size == @last_number
+  claim every index, operation in @past { operation.number == index + 1 }
+  claim every pub method { (old @past).is_prefix_of(@past) }
   // An exclusive loan never overlaps another loan.
   claim every lent: List<Text>, other: List<Text> {
     if @exclusive.at(lent).size > 0 and overlap(lent, other) {
@@ -50,22 +57,21 @@ pub type PartMap<Tag: Owned + Copy> {
   claim every name: Text { @values.has(name) == @declarations.has(name) }
   // Each record is of an earlier operation, of the right kind, on that part or else an ancestor.
   claim every name, declaration in @declarations {
-    declaration.action is :declare
-      and declaration.path == [name]
-      and declaration.number <= @last_number
+    declaration.action is :declare and declaration.path == [name] and is_in(@past, declaration)
   }
   claim every path: List<Text> {
     if @taken.cover(path) is some(hold) {
-      hold.action is :take and hold.path.is_prefix_of(path) and hold.number <= @last_number
+      hold.action is :take and hold.path.is_prefix_of(path) and is_in(@past, hold.value)
     }
   }
   claim every path: List<Text> {
-    are_loans(@exclusive.at(path), path, :exclusive, @last_number)
-      and are_loans(@shared.at(path), path, :shared, @last_number)
+    are_loans(@exclusive.at(path), path, :exclusive, @past)
+      and are_loans(@shared.at(path), path, :shared, @past)
   }
 
 pub fn PartMap.new() -> PartMap<Tag> {
   claim every path: List<Text> { not result.is_declared(path) }
+  claim result.history().is_empty()
 
   PartMap {
     values: Map(),
@@ -74,6 +80,7 @@ pub fn PartMap.new() -> PartMap<Tag> {
     exclusive: Marks.new(),
     shared: Marks.new(),
     last_number: 0,
+    past: proof_only([]),
   }
 }
 
@@ -82,6 +89,7 @@ pub fn PartMap.declare(edit self, name: Text, shape: Shape, take tag: Tag) fails
   claim fails == (old self).is_declared([name])
   claim if fails { identical(self, old self) }
   claim if fails Refusal(refusal) { @explains(refusal, :declare, [name]) }
+  claim if succeeds { @has_recorded(old self, :declare, [name], old tag) }
   claim if succeeds {
     identical(@values.get(name), some(shape)) and @can_take([name])
   }
@@ -119,6 +127,7 @@ pub fn PartMap.take(edit self, path: [Text], take tag: Tag) fails Refusal<Tag> |
   claim if fails { identical(self, old self) }
   claim @has_same_values(old self) and @has_same_loans(old self)
   claim if succeeds { @last_number == old @last_number + 1 }
+  claim if succeeds { @has_recorded(old self, :take, path, old tag) }
   claim if succeeds {
     every other: List<Text> {
       if path.is_prefix_of(other) {
@@ -149,6 +158,7 @@ pub fn PartMap.refill(edit self, path: [Text]) fails Refusal<Tag> | Mistake {
   claim if fails Refusal(refusal) { @explains(refusal, :refill, path) }
   claim if fails { identical(self, old self) }
   claim @has_same_values(old self) and @has_same_loans(old self)
+  claim identical(@history(), (old self).history())
   claim if succeeds {
     every other: List<Text> {
       if overlap(path, other) {
@@ -180,6 +190,7 @@ pub fn PartMap.lend(edit self, path: [Text], mode: Mode, take tag: Tag) -> ignor
   claim @has_same_values(old self) and identical(@taken, old @taken)
   claim @has_same_loans_except(old self, path, mode)
   claim if succeeds { @last_number == old @last_number + 1 }
+  claim if succeeds { @has_recorded(old self, :lend(mode), path, old tag) }
   claim if succeeds {
     @loans_on(path, mode).last() is some(loan)
       and loan.number == result
@@ -228,9 +239,21 @@ pub fn PartMap.return_loan(edit self, path: [Text], number: Int? = none) -> igno
   claim if fails { identical(self, old self) }
   claim @has_same_values(old self) and identical(@taken, old @taken)
   claim @has_same_loans_except(old self, path, mode)
+  claim identical(@history(), (old self).history())
   claim if succeeds and chosen is some(index) {
     identical(result, before[index].value)
       and identical(@loans_on(path, mode), before.without(index))
+  }
+
+  // A number ends the very loan that it was given for, and can't be used again.
+  claim if succeeds {
+    @has_done(result) and (number is none or number == result.number)
+  }
+
+  claim if succeeds {
+    every other: List<Text>, other_mode: Mode {
+      every loan in @loans_on(other, other_mode) { loan.number != result.number }
+    }
   }
 
   edit holds = if @exclusive.on(path).is_empty() { @shared } else { @exclusive }
@@ -309,5 +332,7 @@ fn PartMap.next_operation(
   take tag: Tag,
 ) -> Operation<Tag> {
   @last_number += 1
-  Operation { number: @last_number, action, path, tag }
+  operation = Operation { number: @last_number, action, path, tag }
+  @past = proof_only(@past + [operation])
+  operation
 }

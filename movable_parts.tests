@@ -217,6 +217,20 @@ test "a wrong number doesn't end a path's only loan, and doesn't blame it" {
   expect parts.return_loan(radio, loan) fails Mistake.nothing_lent(radio)
 }
 
+test "a number is never used again, and only what succeeds gets one" {
+  var parts = garage()
+  radio = at("car.radio")
+  expect parts.lend(radio, :exclusive, 20) == 2
+  expect parts.take(radio, 30) fails Refusal { .. }
+  expect parts.declare("car", Shape.solid(), 30) fails Refusal { .. }
+  parts.return_loan(radio)
+  parts.take(radio, 40)
+  parts.refill(radio)
+  parts.declare("van", Shape.solid(), 50)
+  expect parts.lend(radio, :exclusive, 60) == 5
+  expect parts.return_loan(radio, 2) fails Mistake.unknown_loan(radio, 2)
+}
+
 test "a loan is returned by the path that it was made on" {
   var parts = garage()
   parts.lend(at("car.engine"), :exclusive, 20)

@@ -1,7 +1,7 @@
 // Laws about several calls. This file is only here for its proofs, and users can't import it.
 
 import ./core/marks { overlap }
-import ./movable_parts { Mistake, Mode, PartMap }
+import ./movable_parts { Mistake, Mode, Operation, PartMap }
 
 pub type Change = take | refill | lend(Mode) | return_loan(Int?)
 
@@ -48,4 +48,10 @@ pub fn refill_all(edit map: PartMap<Text>, whole: [Text], refills: [List<Text>])
   }
 
   proof map.smallest_parts_decide(whole)
+}
+
+// A number names just one operation, whether or not that's still in force.
+pub proof fn numbers_are_unique(map: PartMap<Text>, a: Operation<Text>, b: Operation<Text>) {
+  require map.history().has(a) and map.history().has(b)
+  claim (a.number == b.number) == (a == b)
 }

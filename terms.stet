@@ -22,6 +22,30 @@ pub spec fn PartMap.loans_on(self, path: [Text], mode: Mode) -> [Frozen<Operatio
   }
 }
 
+// Every declaration, take and loan that has succeeded, oldest first.
+pub spec fn PartMap.history(self) -> [Operation<Tag>] { @past }
+
+// Whether this is exactly what the operation with its number was.
+pub spec fn PartMap.has_done(self, operation: Operation<Tag>) -> Bool { is_in(@past, operation) }
+
+spec fn is_in<Tag: Owned + Copy>(past: [Operation<Tag>], operation: Operation<Tag>) -> Bool {
+  1 <= operation.number <= past.size and identical(past[operation.number - 1], operation)
+}
+
+// Whether a map's history is an earlier one's and then one operation, with what its caller gave.
+pub spec fn PartMap.has_recorded(
+  self,
+  earlier: PartMap<Tag>,
+  action: Action,
+  path: [Text],
+  tag: Tag,
+) -> Bool {
+  @past.last() is some(newest)
+    and identical(@past, earlier.past + [newest])
+    and newest.action == action
+    and @is_newest(newest, path, tag)
+}
+
 // Whether nothing in a part is missing.
 pub spec fn PartMap.is_complete(self, path: [Text]) -> Bool {
   every inner: List<Text> {
@@ -68,7 +92,7 @@ pub spec fn PartMap.explains(self, refusal: Refusal<Tag>, action: Action, path: 
     and refusal.path == path
     and is_in_the_way
     and @has_first_cause(refusal)
-    and cause.number <= @last_number
+    and @has_done(cause)
     and overlap(cause.path, path)
     and @is_declared(refusal.held)
     and overlap(refusal.held, path)
@@ -101,10 +125,14 @@ spec fn are_loans<Tag: Owned + Copy>(
   loans: [Frozen<Operation<Tag>>],
   path: [Text],
   mode: Mode,
-  last_number: Int,
+  past: [Operation<Tag>],
 ) -> Bool {
-  every loan in loans {
-    loan.action == :lend(mode) and loan.path == path and loan.number <= last_number
+  is_oldest_first = every later in 0..loans.size {
+    every earlier in 0..later { loans[earlier].number < loans[later].number }
+  }
+
+  is_oldest_first and every loan in loans {
+    loan.action == :lend(mode) and loan.path == path and is_in(past, loan.value)
   }
 }
 
