@@ -9,6 +9,10 @@ pub type Status = present | taken | lent(Mode) | mixed
 pub data Entry { path: List<Text>, status: Status }
 
 pub fn PartMap.status(self, path: [Text]) -> Status fails Mistake {
+  claim succeeds == @is_declared(path)
+  claim if fails Mistake(mistake) { mistake == :unknown_path(path) }
+  claim if succeeds and @paths_fit_in_lists() { @has_status(path, result) }
+
   if path.is_empty() { fail Mistake.unknown_path(path) }
   parts = parts_at(@values, path) else fail Mistake.unknown_path(path)
   @cursor(path).status(parts)
@@ -41,28 +45,60 @@ type Cursor<Tag: Owned + Copy> {
   taken: read Holds<Tag>?,
   exclusive: read Holds<Tag>?,
   shared: read Holds<Tag>?,
+  // Only proofs need to know which part of which map that is.
+  map: ProofOnly<PartMap<Tag>>,
+  path: ProofOnly<List<Text>>,
 }
+  claim are_names(@path)
+  claim identical(@taken, @map.taken.within(@path))
+  claim identical(@exclusive, @map.exclusive.within(@path))
+  claim identical(@shared, @map.shared.within(@path))
 
 fn PartMap.cursor(self, path: [Text]) -> Cursor<Tag> {
   from self
 
-  var cursor = Cursor { taken: @taken, exclusive: @exclusive, shared: @shared }
-  for name in path { cursor = cursor.enter(name) }
+  claim identical(result.map, self) and result.path == path
+
+  var cursor = Cursor {
+    taken: @taken,
+    exclusive: @exclusive,
+    shared: @shared,
+    map: proof_only(self),
+    path: proof_only([]),
+  }
+
+  for done, name in path {
+    invariant identical(cursor.map, self) and cursor.path == path[..done]
+
+    cursor = cursor.enter(name)
+  }
+
   cursor
 }
 
 fn Cursor.enter(self, name: Text) -> Cursor<Tag> {
   from self
 
+  claim identical(result.map, @map) and identical(result.path, @path + [name])
+
+  proof @map.taken.enters_in_turn(@path, name)
+  proof @map.exclusive.enters_in_turn(@path, name)
+  proof @map.shared.enters_in_turn(@path, name)
   Cursor {
     taken: @taken?.enter(name),
     exclusive: @exclusive?.enter(name),
     shared: @shared?.enter(name),
+    map: @map,
+    path: proof_only(@path + [name]),
   }
 }
 
 // Returns the status of the cursor's part, which has these parts.
 fn Cursor.status(self, parts: Parts) -> Status {
+  proved require @has_parts(parts) and @path.size > 0
+  claim if @map.paths_fit_in_lists() { @map.has_status(@path, result) }
+
+  proof @tells_status_where_it_ends()
   if @taken is some(holds) and holds.is_marked() { return :taken }
   if @exclusive is some(holds) and holds.is_marked() { return :lent(:exclusive) }
   if @shared is some(holds) and holds.is_marked() { return :lent(:shared) }
@@ -70,21 +106,41 @@ fn Cursor.status(self, parts: Parts) -> Status {
 
   var agreed: Status? = none
   for name, shape in parts {
+    invariant if agreed is some(so_far) and @map.paths_fit_in_lists() {
+      so_far is not :mixed and @map.is_only(@path, so_far)
+    }
+
+    invariant every done, _ in parts {
+      if not _rest.has(done) {
+        agreed is some(so_far)
+          and if @map.paths_fit_in_lists() { @map.is_all(@path + [done], so_far) }
+      }
+    }
+
+    proof @leads_to_part(parts, name)
     status = @enter(name).status(shape.parts.value)
+    proof @map.part_limits_whole(@path, @path + [name], status)
     if status is :mixed or (agreed is not none and agreed != status) { return :mixed }
     agreed = status
   }
 
+  proof if agreed is some(all) { @parts_decide(parts, all) }
   agreed else panic("a hold below a part is on one of its declared parts")
 }
 
 // Adds the entries of the cursor's part, which is at `path` and has these parts.
 fn Cursor.list(self, parts: Parts, edit path: List<Text>, edit entries: List<Entry>) {
+  proved require @has_parts(parts) and path == @path
+  claim path == old path
+
   // The values of a map aren't parts of any whole, so they're never folded together.
   status = if path.is_empty() { Status.mixed } else { @status(parts) }
   if status is not :mixed { return entries.push(Entry { path, status }) }
 
   for name, shape in parts {
+    invariant path == @path
+
+    proof @leads_to_part(parts, name)
     path.push(name)
     @enter(name).list(shape.parts.value, edit path, edit entries)
     _ = path.pop()

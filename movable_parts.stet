@@ -5,12 +5,14 @@
 
 pub module
 
-part listing, refusal, terms
+part listing, refusal, terms, proofs/listing
 
 must only panic explicitly
 
 import ./core/marks { Marks, overlap }
-import ./core/shape { Parts, extended_to_solid, leads_somewhere, leads_to_solid, parts_at }
+import ./core/shape {
+  Parts, extended_to_solid, has_parts_at, leads_somewhere, leads_to_solid, parts_at,
+}
 
 pub type Shape = shape.Shape
 pub type RepeatedName = shape.RepeatedName

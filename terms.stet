@@ -72,6 +72,40 @@ pub spec fn PartMap.can_lend(self, path: [Text], mode: Mode) -> Bool {
   if mode is :shared { @can_share(path) } else { @can_take(path) }
 }
 
+// Whether there's a loan in this mode of a part or an ancestor.
+pub spec fn PartMap.is_lent(self, path: [Text], mode: Mode) -> Bool {
+  match mode {
+    :shared => @shared.cover(path) is not none
+    :exclusive => @exclusive.cover(path) is not none
+  }
+}
+
+// The status of one of the smallest parts. The map's claims let at most one of these tests pass.
+pub spec fn PartMap.status_of_solid(self, path: [Text]) -> Status {
+  if @taken_by(path) is not none { return :taken }
+  if @is_lent(path, :exclusive) { return :lent(:exclusive) }
+  if @is_lent(path, :shared) { :lent(:shared) } else { :present }
+}
+
+// Whether each of a whole's smallest parts has this status.
+pub spec fn PartMap.is_all(self, whole: [Text], status: Status) -> Bool {
+  every smallest: List<Text> {
+    if whole.is_prefix_of(smallest) and @is_solid(smallest) { @status_of_solid(smallest) == status }
+  }
+}
+
+// Whether a whole's smallest parts differ.
+pub spec fn PartMap.is_mixed(self, whole: [Text]) -> Bool {
+  not @is_all(whole, :present)
+    and not @is_all(whole, :taken)
+    and not @is_all(whole, :lent(:shared))
+    and not @is_all(whole, :lent(:exclusive))
+}
+
+pub spec fn PartMap.has_status(self, whole: [Text], status: Status) -> Bool {
+  if status is :mixed { @is_mixed(whole) } else { @is_all(whole, status) }
+}
+
 // Whether a refusal is about this request, and blames an earlier operation on an overlapping path
 // that's still in force and in the way, and that no other comes before in the order of causes.
 pub spec fn PartMap.explains(self, refusal: Refusal<Tag>, action: Action, path: [Text]) -> Bool {

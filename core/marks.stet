@@ -26,6 +26,8 @@ pub fn Marks.is_marked(self) -> Bool { not @here.is_empty() }
 pub fn Marks.enter(self, name: Text) -> read Marks<Mark>? {
   from self
 
+  claim identical(result, @within([name]))
+
   if @is_marked() { self } else { @parts.get(name) }
 }
 
@@ -190,6 +192,14 @@ pub spec fn Marks.cover(self, path: [Text]) -> Mark? {
   (try @parts.get(path[0])).cover(path[1..])
 }
 
+// The tree that's reached by entering each of a path's names in turn.
+pub spec fn Marks.within(self, path: [Text]) -> Marks<Mark>? {
+  claim (result is some(tree) and tree.here.size > 0) == (@cover(path) is not none)
+
+  if @here.size > 0 or path.is_empty() { return self }
+  (try @parts.get(path[0])).within(path[1..])
+}
+
 // How many of a path's names lead to the mark that covers it.
 pub spec fn Marks.cover_depth(self, path: [Text]) -> Int {
   claim 0 <= result <= path.size
@@ -207,5 +217,24 @@ pub proof fn Marks.covers_inside(self, outer: [Text], inner: [Text]) {
 
   if outer.size > 0 and @parts.get(outer[0]) is some(part) {
     part.covers_inside(outer[1..], inner[1..])
+  }
+}
+
+pub proof fn Marks.enters_in_turn(self, path: [Text], name: Text) {
+  claim identical(@within(path + [name]), @within(path)?.within([name]))
+
+  if path.size > 0 and @parts.get(path[0]) is some(part) {
+    part.enters_in_turn(path[1..], name)
+    prove identical((path + [name])[1..], path[1..] + [name])
+  }
+}
+
+// Where the tree has no branch, nothing is covered.
+pub proof fn Marks.covers_nothing_past_its_end(self, outer: [Text], inner: [Text]) {
+  require outer.is_prefix_of(inner)
+  claim if @within(outer) is none { @cover(inner) is none }
+
+  if outer.size > 0 and @parts.get(outer[0]) is some(part) {
+    part.covers_nothing_past_its_end(outer[1..], inner[1..])
   }
 }

@@ -39,6 +39,7 @@ pub fn parts_at(parts: Parts, path: [Text]) -> read Parts? {
 
   claim terminates
   claim (result is not none) == leads_somewhere(parts, path)
+  claim if result is some(found) { has_parts_at(parts, path, found) }
 
   if path.is_empty() { return parts }
   parts_at((try parts.get(path[0])).parts.value, path[1..])
@@ -49,6 +50,17 @@ pub spec fn leads_somewhere(parts: Parts, path: [Text]) -> Bool {
   if path.is_empty() { return true }
   shape = parts.get(path[0]) else return false
   leads_somewhere(shape.parts.value, path[1..])
+}
+
+// Whether a path names something that has exactly these parts.
+pub spec fn has_parts_at(parts: Parts, path: [Text], found: Parts) -> Bool {
+  claim if result {
+    leads_somewhere(parts, path) and leads_to_solid(parts, path) == found.is_empty()
+  }
+
+  if path.is_empty() { return identical(parts, found) }
+  shape = parts.get(path[0]) else return false
+  has_parts_at(shape.parts.value, path[1..], found)
 }
 
 // Whether a path names a part that has no parts of its own.
@@ -79,4 +91,27 @@ spec fn Shape.first_solid(self) -> [Text] {
 
   if @parts.is_empty() { return [] }
   [@parts.key_at(0)] + @parts.value_at(0).first_solid()
+}
+
+// A path leads on to each of the parts that it has.
+pub proof fn leads_to_part(parts: Parts, path: [Text], found: Parts, name: Text) {
+  require has_parts_at(parts, path, found) and found.has(name)
+  claim has_parts_at(parts, path + [name], found[name].parts.value)
+  claim extended_to_solid(parts, path).size > path.size
+
+  if path.size > 0 {
+    leads_to_part(parts[path[0]].parts.value, path[1..], found, name)
+    prove identical((path + [name])[1..], path[1..] + [name])
+  }
+}
+
+// Whatever is inside a whole is in one of its parts.
+pub proof fn leads_through_part(parts: Parts, path: [Text], found: Parts, inner: [Text]) {
+  require has_parts_at(parts, path, found) and leads_somewhere(parts, inner)
+  require path.is_prefix_of(inner) and path.size < inner.size
+  claim found.has(inner[path.size])
+
+  if path.size > 0 {
+    leads_through_part(parts[path[0]].parts.value, path[1..], found, inner[1..])
+  }
 }

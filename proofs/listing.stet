@@ -1,0 +1,99 @@
+// Lemmas for the claims in listing.stet.
+
+part of movable_parts
+
+// A proof's texts may be any bytes, but claims about every path only cover those of real texts.
+spec fn are_names(path: [Text]) -> Bool {
+  every name in path { name.size <= 1 << 48 and is_utf8(name) }
+}
+
+// Whether these are the parts of the cursor's part.
+spec fn Cursor.has_parts(self, parts: Parts) -> Bool {
+  has_parts_at(@map.values, @path, parts) and if @map.paths_fit_in_lists() { @path.size <= 1 << 48 }
+}
+
+proof fn Cursor.leads_to_part(self, parts: Parts, name: Text) {
+  require @has_parts(parts) and parts.has(name)
+  claim has_parts_at(@map.values, @path + [name], parts[name].parts.value)
+  claim if @map.paths_fit_in_lists() { @path.size < 1 << 48 }
+
+  shape.leads_to_part(@map.values, @path, parts, name)
+}
+
+// Whether a whole's smallest parts can't all have any status but this one.
+spec fn PartMap.is_only(self, whole: [Text], status: Status) -> Bool {
+  every other: Status {
+    if @is_all(whole, other) { other == status }
+  }
+}
+
+proof fn PartMap.part_limits_whole(self, whole: [Text], part: [Text], status: Status) {
+  require whole.is_prefix_of(part) and @is_declared(part) and are_names(part)
+  claim if @paths_fit_in_lists() and part.size <= 1 << 48 and @has_status(part, status) {
+    @is_only(whole, status)
+  }
+
+  spec smallest = extended_to_solid(@values, part)
+  prove @is_solid(smallest) and whole.is_prefix_of(smallest)
+}
+
+// A whole has the status that all of its parts have.
+proof fn Cursor.parts_decide(self, parts: Parts, status: Status) {
+  require @has_parts(parts) and not parts.is_empty()
+  claim if every name, _ in parts { @map.is_all(@path + [name], status) } {
+    @map.is_all(@path, status)
+  }
+
+  prove every smallest: List<Text> {
+    if @path.is_prefix_of(smallest) and @map.is_solid(smallest) {
+      smallest.size > @path.size
+        and parts.has(smallest[@path.size])
+        and (@path + [smallest[@path.size]]).is_prefix_of(smallest)
+    }
+  } by {
+    shape.leads_through_part(@map.values, @path, parts, smallest)
+  }
+}
+
+// There's no need to look at the parts of a whole that's marked, or that no tree has a branch for.
+proof fn Cursor.tells_status_where_it_ends(self) {
+  claim if @map.taken_by(@path) is not none { @map.is_all(@path, :taken) }
+  claim if @map.is_lent(@path, :exclusive) { @map.is_all(@path, :lent(:exclusive)) }
+  claim if @map.is_lent(@path, :shared) { @map.is_all(@path, :lent(:shared)) }
+  claim if @taken is none and @exclusive is none and @shared is none {
+    @map.is_all(@path, :present)
+  }
+
+  prove every smallest: List<Text> {
+    if @path.is_prefix_of(smallest) {
+      (if @map.taken_by(@path) is not none { @map.status_of_solid(smallest) == :taken })
+        and (if @map.is_lent(@path, :exclusive) {
+          @map.status_of_solid(smallest) == :lent(:exclusive)
+        })
+        and (if @map.is_lent(@path, :shared) { @map.status_of_solid(smallest) == :lent(:shared) })
+        and (if @taken is none and @exclusive is none and @shared is none {
+          @map.status_of_solid(smallest) == :present
+        })
+    }
+  } by {
+    @map.taken.covers_inside(@path, smallest)
+    @map.exclusive.covers_inside(@path, smallest)
+    @map.shared.covers_inside(@path, smallest)
+    @map.taken.covers_nothing_past_its_end(@path, smallest)
+    @map.exclusive.covers_nothing_past_its_end(@path, smallest)
+    @map.shared.covers_nothing_past_its_end(@path, smallest)
+    @map.is_held_in_one_way(smallest)
+  }
+}
+
+proof fn PartMap.is_held_in_one_way(self, path: List<Text>) {
+  require path.size <= 1 << 48 and are_names(path)
+  claim not (@is_lent(path, :exclusive) and @is_lent(path, :shared))
+  claim if @taken_by(path) is not none {
+    not @is_lent(path, :exclusive) and not @is_lent(path, :shared)
+  }
+
+  spec shared = path[..@shared.cover_depth(path)]
+  spec exclusive = path[..@exclusive.cover_depth(path)]
+  prove shared.is_prefix_of(path) and exclusive.is_prefix_of(path) and overlap(exclusive, shared)
+}
