@@ -13,8 +13,15 @@ pub fn PartMap.status(self, path: [Text]) -> Status fails Mistake {
   claim if fails Mistake(mistake) { mistake == :unknown_path(path) }
   claim if succeeds and @paths_fit_in_lists() { @has_status(path, result) }
 
+  // A status never misleads me about what I can take or lend.
+  claim if succeeds and @paths_fit_in_lists() {
+    @can_take(path) == (result is :present)
+      and (result is :mixed or @can_share(path) == (result is :present | :lent(:shared)))
+  }
+
   if path.is_empty() { fail Mistake.unknown_path(path) }
   parts = parts_at(@values, path) else fail Mistake.unknown_path(path)
+  proof if @paths_fit_in_lists() { @status_decides_use(path) }
   @cursor(path).status(parts)
 }
 

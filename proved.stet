@@ -1,7 +1,7 @@
 // Laws about several calls. This file is only here for its proofs, and users can't import it.
 
 import ./core/marks { overlap }
-import ./movable_parts { Mistake, Mode, Operation, PartMap }
+import ./movable_parts { Mistake, Mode, Operation, PartMap, Status }
 
 pub type Change = take | refill | lend(Mode) | return_loan(Int?)
 
@@ -17,6 +17,28 @@ pub fn change_beside(edit map: PartMap<Text>, change: Change, path: [Text], sibl
     :refill => map.refill(path)
     :lend(mode) => map.lend(path, mode, "")
     :return_loan(number) => map.return_loan(path, number)
+  }
+}
+
+// Nor does its status change.
+pub fn status_beside(edit map: PartMap<Text>, change: Change, path: [Text], sibling: [Text]) {
+  claim if not overlap(path, sibling) {
+    every status: Status {
+      map.has_status(sibling, status) == (old map).has_status(sibling, status)
+    }
+  }
+
+  spec before = map
+  change_beside(edit map, change, path, sibling) catch _ {}
+  prove every smallest: List<Text> {
+    if not overlap(path, smallest) and map.is_solid(smallest) {
+      map.status_of_solid(smallest) == before.status_of_solid(smallest)
+    }
+  } by {
+    map.loans_above_decide(smallest, :shared)
+    map.loans_above_decide(smallest, :exclusive)
+    before.loans_above_decide(smallest, :shared)
+    before.loans_above_decide(smallest, :exclusive)
   }
 }
 

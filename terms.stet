@@ -212,3 +212,17 @@ pub proof fn PartMap.smallest_parts_decide(self, whole: [Text]) {
     @taken.covers_inside(inner, smallest)
   }
 }
+
+// A part is lent exactly when there's a loan on it or an ancestor.
+pub proof fn PartMap.loans_above_decide(self, path: [Text], mode: Mode) {
+  claim @is_lent(path, mode)
+    == any depth in 0..=path.size { @loans_on(path[..depth], mode).size > 0 }
+
+  spec loans = if mode is :shared { @shared } else { @exclusive }
+  prove if @is_lent(path, mode) { @loans_on(path[..loans.cover_depth(path)], mode).size > 0 }
+  prove every depth in 0..=path.size {
+    if @loans_on(path[..depth], mode).size > 0 { @is_lent(path, mode) }
+  } by {
+    loans.covers_inside(path[..depth], path)
+  }
+}

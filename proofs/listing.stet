@@ -97,3 +97,48 @@ proof fn PartMap.is_held_in_one_way(self, path: List<Text>) {
   spec exclusive = path[..@exclusive.cover_depth(path)]
   prove shared.is_prefix_of(path) and exclusive.is_prefix_of(path) and overlap(exclusive, shared)
 }
+
+// A whole is unlent exactly when none of its smallest parts is lent.
+proof fn PartMap.smallest_loans_decide(self, whole: [Text], mode: Mode) {
+  require @paths_fit_in_lists()
+    and @is_declared(whole)
+    and whole.size <= 1 << 48
+    and are_names(whole)
+  claim @is_unlent(whole, mode) == every smallest: List<Text> {
+    if whole.is_prefix_of(smallest) and @is_solid(smallest) { not @is_lent(smallest, mode) }
+  }
+
+  spec loans = if mode is :shared { @shared } else { @exclusive }
+  prove every smallest: List<Text> {
+    if whole.is_prefix_of(smallest) and @is_lent(smallest, mode) { not @is_unlent(whole, mode) }
+  } by {
+    prove overlap(smallest[..loans.cover_depth(smallest)], whole)
+  }
+
+  prove every lent: List<Text> {
+    if overlap(lent, whole) and @loans_on(lent, mode).size > 0 {
+      any smallest: List<Text> {
+        whole.is_prefix_of(smallest) and @is_solid(smallest) and @is_lent(smallest, mode)
+      }
+    }
+  } by {
+    spec smallest = extended_to_solid(@values, if lent.size < whole.size { whole } else { lent })
+    loans.covers_inside(lent, smallest)
+    prove whole.is_prefix_of(smallest) and @is_solid(smallest) and @is_lent(smallest, mode)
+  }
+}
+
+proof fn PartMap.status_decides_use(self, whole: [Text]) {
+  require @paths_fit_in_lists()
+    and @is_declared(whole)
+    and whole.size <= 1 << 48
+    and are_names(whole)
+  claim @can_take(whole) == @is_all(whole, :present)
+  claim if @is_all(whole, :lent(:shared)) { @can_share(whole) and not @can_take(whole) }
+  claim if @is_all(whole, :taken) or @is_all(whole, :lent(:exclusive)) { not @can_share(whole) }
+
+  @smallest_loans_decide(whole, :shared)
+  @smallest_loans_decide(whole, :exclusive)
+  if @is_all(whole, :present) or @is_all(whole, :lent(:shared)) { @smallest_parts_decide(whole) }
+  prove @is_solid(extended_to_solid(@values, whole))
+}
