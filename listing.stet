@@ -28,6 +28,20 @@ pub fn PartMap.status(self, path: [Text]) -> Status fails Mistake {
 // Describes a part, or by default every value, in the order of declaration. A whole has one entry
 // if its parts agree, and is replaced by their entries if they differ.
 pub fn PartMap.entries(self, path: [Text] = []) -> List<Entry> fails Mistake {
+  claim succeeds == (path.is_empty() or @is_declared(path))
+  claim if fails Mistake(mistake) { mistake == :unknown_path(path) }
+  claim if succeeds and @paths_fit_in_lists() {
+    every entry in result { @is_entry_of(path, entry) }
+  }
+
+  // Each smallest part is in exactly one entry.
+  claim if succeeds { @lists_all_of(path, result) }
+  claim if succeeds {
+    every later in 0..result.size {
+      every earlier in 0..later { not overlap(result[earlier].path, result[later].path) }
+    }
+  }
+
   parts = parts_at(@values, path) else fail Mistake.unknown_path(path)
   var entries = List<Entry>(), here = copy path
   @cursor(path).list(parts, edit here, edit entries)
@@ -104,6 +118,7 @@ fn Cursor.enter(self, name: Text) -> Cursor<Tag> {
 fn Cursor.status(self, parts: Parts) -> Status {
   proved require @has_parts(parts) and @path.size > 0
   claim if @map.paths_fit_in_lists() { @map.has_status(@path, result) }
+  claim if parts.is_empty() { result is not :mixed }
 
   proof @tells_status_where_it_ends()
   if @taken is some(holds) and holds.is_marked() { return :taken }
@@ -138,18 +153,48 @@ fn Cursor.status(self, parts: Parts) -> Status {
 // Adds the entries of the cursor's part, which is at `path` and has these parts.
 fn Cursor.list(self, parts: Parts, edit path: List<Text>, edit entries: List<Entry>) {
   proved require @has_parts(parts) and path == @path
-  claim path == old path
+  spec first = old entries.size
+
+  claim path == old path and (old entries).is_prefix_of(entries)
+  claim every index in first..entries.size { @path.is_prefix_of(entries[index].path) }
+  claim if @map.paths_fit_in_lists() {
+    every index in first..entries.size { @map.is_entry_of(@path, entries[index]) }
+  }
+
+  claim @map.lists_all_of(@path, entries)
+  claim every later in first..entries.size {
+    every earlier in first..later { not overlap(entries[earlier].path, entries[later].path) }
+  }
 
   // The values of a map aren't parts of any whole, so they're never folded together.
   status = if path.is_empty() { Status.mixed } else { @status(parts) }
   if status is not :mixed { return entries.push(Entry { path, status }) }
 
   for name, shape in parts {
-    invariant path == @path
+    invariant path == @path and (old entries).is_prefix_of(entries)
+    invariant every index in first..entries.size {
+      @path.is_prefix_of(entries[index].path)
+        and entries[index].path.size > @path.size
+        and not _rest.has(entries[index].path[@path.size])
+    }
+
+    invariant if @map.paths_fit_in_lists() {
+      every index in first..entries.size { @map.is_entry_of(@path, entries[index]) }
+    }
+
+    invariant every done, _ in parts {
+      if not _rest.has(done) { @map.lists_all_of(@path + [done], entries) }
+    }
+
+    invariant every later in first..entries.size {
+      every earlier in first..later { not overlap(entries[earlier].path, entries[later].path) }
+    }
 
     proof @leads_to_part(parts, name)
     path.push(name)
     @enter(name).list(shape.parts.value, edit path, edit entries)
     _ = path.pop()
   }
+
+  proof @parts_list_whole(parts, entries)
 }

@@ -106,6 +106,25 @@ pub spec fn PartMap.has_status(self, whole: [Text], status: Status) -> Bool {
   if status is :mixed { @is_mixed(whole) } else { @is_all(whole, status) }
 }
 
+// Whether an entry is a part of this whole that's alike all the way through, and that's only shown
+// apart because each larger part around it is mixed.
+pub spec fn PartMap.is_entry_of(self, whole: [Text], entry: Entry) -> Bool {
+  whole.is_prefix_of(entry.path)
+    and @is_declared(entry.path)
+    and entry.status is not :mixed
+    and @is_all(entry.path, entry.status)
+    and every depth in max(whole.size, 1)..entry.path.size { @is_mixed(entry.path[..depth]) }
+}
+
+// Whether each of a whole's smallest parts is in one of these entries.
+pub spec fn PartMap.lists_all_of(self, whole: [Text], entries: [Entry]) -> Bool {
+  every smallest: List<Text> {
+    if whole.is_prefix_of(smallest) and @is_solid(smallest) {
+      any entry in entries { entry.path.is_prefix_of(smallest) }
+    }
+  }
+}
+
 // Whether a refusal is about this request, and blames an earlier operation on an overlapping path
 // that's still in force and in the way, and that no other comes before in the order of causes.
 pub spec fn PartMap.explains(self, refusal: Refusal<Tag>, action: Action, path: [Text]) -> Bool {

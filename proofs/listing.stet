@@ -37,14 +37,10 @@ proof fn PartMap.part_limits_whole(self, whole: [Text], part: [Text], status: St
   prove @is_solid(smallest) and whole.is_prefix_of(smallest)
 }
 
-// A whole has the status that all of its parts have.
-proof fn Cursor.parts_decide(self, parts: Parts, status: Status) {
-  require @has_parts(parts) and not parts.is_empty()
-  claim if every name, _ in parts { @map.is_all(@path + [name], status) } {
-    @map.is_all(@path, status)
-  }
-
-  prove every smallest: List<Text> {
+// Each of a whole's smallest parts is in one of its own parts.
+proof fn Cursor.parts_have_the_smallest(self, parts: Parts) {
+  require @has_parts(parts) and (@path.is_empty() or not parts.is_empty())
+  claim every smallest: List<Text> {
     if @path.is_prefix_of(smallest) and @map.is_solid(smallest) {
       smallest.size > @path.size
         and parts.has(smallest[@path.size])
@@ -53,6 +49,16 @@ proof fn Cursor.parts_decide(self, parts: Parts, status: Status) {
   } by {
     shape.leads_through_part(@map.values, @path, parts, smallest)
   }
+}
+
+// A whole has the status that all of its parts have.
+proof fn Cursor.parts_decide(self, parts: Parts, status: Status) {
+  require @has_parts(parts) and not parts.is_empty()
+  claim if every name, _ in parts { @map.is_all(@path + [name], status) } {
+    @map.is_all(@path, status)
+  }
+
+  @parts_have_the_smallest(parts)
 }
 
 // There's no need to look at the parts of a whole that's marked, or that no tree has a branch for.
@@ -141,4 +147,15 @@ proof fn PartMap.status_decides_use(self, whole: [Text]) {
   @smallest_loans_decide(whole, :exclusive)
   if @is_all(whole, :present) or @is_all(whole, :lent(:shared)) { @smallest_parts_decide(whole) }
   prove @is_solid(extended_to_solid(@values, whole))
+}
+
+// Entries that list each of a whole's parts list the whole.
+proof fn Cursor.parts_list_whole(self, parts: Parts, entries: [Entry]) {
+  require @has_parts(parts)
+  claim if (@path.is_empty() or not parts.is_empty())
+      and every name, _ in parts { @map.lists_all_of(@path + [name], entries) } {
+    @map.lists_all_of(@path, entries)
+  }
+
+  if @path.is_empty() or not parts.is_empty() { @parts_have_the_smallest(parts) }
 }
