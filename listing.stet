@@ -42,6 +42,8 @@ pub fn PartMap.entries(self, path: [Text] = []) -> List<Entry> fails Mistake {
     }
   }
 
+  claim if succeeds { @is_in_declared_order(result, 0) }
+
   parts = parts_at(@values, path) else fail Mistake.unknown_path(path)
   var entries = List<Entry>(), here = copy path
   @cursor(path).list(parts, edit here, edit entries)
@@ -162,9 +164,7 @@ fn Cursor.list(self, parts: Parts, edit path: List<Text>, edit entries: List<Ent
   }
 
   claim @map.lists_all_of(@path, entries)
-  claim every later in first..entries.size {
-    every earlier in first..later { not overlap(entries[earlier].path, entries[later].path) }
-  }
+  claim @map.is_in_declared_order(entries, first)
 
   // The values of a map aren't parts of any whole, so they're never folded together.
   status = if path.is_empty() { Status.mixed } else { @status(parts) }
@@ -175,6 +175,7 @@ fn Cursor.list(self, parts: Parts, edit path: List<Text>, edit entries: List<Ent
     invariant every index in first..entries.size {
       @path.is_prefix_of(entries[index].path)
         and entries[index].path.size > @path.size
+        and parts.has(entries[index].path[@path.size])
         and not _rest.has(entries[index].path[@path.size])
     }
 
@@ -186,14 +187,19 @@ fn Cursor.list(self, parts: Parts, edit path: List<Text>, edit entries: List<Ent
       if not _rest.has(done) { @map.lists_all_of(@path + [done], entries) }
     }
 
-    invariant every later in first..entries.size {
-      every earlier in first..later { not overlap(entries[earlier].path, entries[later].path) }
-    }
+    invariant @map.is_in_declared_order(entries, first)
 
+    spec next = entries.size
+    prove every index in first..next { is_before(parts, entries[index].path[@path.size], name) }
     proof @leads_to_part(parts, name)
     path.push(name)
     @enter(name).list(shape.parts.value, edit path, edit entries)
     _ = path.pop()
+    prove every earlier in first..next, later in next..entries.size {
+      leads_earlier(@map.values, entries[earlier].path, entries[later].path)
+    } by {
+      forks_in_order(@map.values, @path, parts, entries[earlier].path, entries[later].path)
+    }
   }
 
   proof @parts_list_whole(parts, entries)

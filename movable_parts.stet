@@ -11,7 +11,8 @@ must only panic explicitly
 
 import ./core/marks { Marks, overlap }
 import ./core/shape {
-  Parts, extended_to_solid, has_parts_at, leads_somewhere, leads_to_solid, parts_at,
+  Parts, extended_to_solid, forks_in_order, has_parts_at, is_before, leads_earlier, leads_somewhere,
+  leads_to_solid, parts_at,
 }
 
 pub type Shape = shape.Shape
@@ -96,6 +97,7 @@ pub fn PartMap.declare(edit self, name: Text, shape: Shape, take tag: Tag) fails
     identical(@values.get(name), some(shape)) and @can_take([name])
   }
 
+  claim if succeeds { @values.keys() == (old @values).keys() + [name] }
   claim every other: Text {
     other == name or identical(@values.get(other), (old @values).get(other))
   }

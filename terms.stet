@@ -125,6 +125,15 @@ pub spec fn PartMap.lists_all_of(self, whole: [Text], entries: [Entry]) -> Bool 
   }
 }
 
+// Whether the entries from `first` on come in the order in which their parts were declared.
+pub spec fn PartMap.is_in_declared_order(self, entries: [Entry], first: Size) -> Bool {
+  every later in first..entries.size {
+    every earlier in first..later {
+      leads_earlier(@values, entries[earlier].path, entries[later].path)
+    }
+  }
+}
+
 // Whether a refusal is about this request, and blames an earlier operation on an overlapping path
 // that's still in force and in the way, and that no other comes before in the order of causes.
 pub spec fn PartMap.explains(self, refusal: Refusal<Tag>, action: Action, path: [Text]) -> Bool {

@@ -14,18 +14,39 @@ RepeatedName is Shown {
 }
 
 // The shape of something that has no parts.
-pub fn Shape.solid() -> Shape { Shape { parts: Frozen.of(Map()) } }
+pub fn Shape.solid() -> Shape {
+  claim result.parts.is_empty()
+
+  Shape { parts: Frozen.of(Map()) }
+}
 
 // The shape of something whose parts are all solid.
 pub fn Shape.of(names: [Text]) -> Shape fails RepeatedName {
+  claim fails == any index in 0..names.size { names[..index].has(names[index]) }
+  claim if succeeds {
+    result.parts.keys() == names and every _, part in result.parts.value { part.parts.is_empty() }
+  }
+
   solid = Shape.solid()
   Shape.nested(names.map(name => (name, solid)))
 }
 
 // The shape of something whose parts have shapes of their own.
 pub fn Shape.nested(parts: [(Text, Shape)]) -> Shape fails RepeatedName {
+  spec names = parts.map(part => part.0)
+
+  claim fails == any index in 0..names.size { names[..index].has(names[index]) }
+  claim if succeeds {
+    result.parts.keys() == names
+      and every part in parts { identical(result.parts.get(part.0), some(part.1)) }
+  }
+
   var by_name = Map<Text, Shape>()
-  for (name, shape) in parts {
+  for done, (name, shape) in parts {
+    invariant by_name.keys() == names[..done]
+    invariant every index in 0..done { not names[..index].has(names[index]) }
+    invariant every part in parts[..done] { identical(by_name.get(part.0), some(part.1)) }
+
     if by_name.put(name, shape) is not none { fail RepeatedName { name } }
   }
 
@@ -72,6 +93,21 @@ pub spec fn leads_to_solid(parts: Parts, path: [Text]) -> Bool {
   leads_to_solid(shape.parts.value, path[1..])
 }
 
+// Whether these are two of the parts, in the order in which they were declared.
+pub spec fn is_before(parts: Parts, first: Text, second: Text) -> Bool {
+  parts.position(first) is some(a) and parts.position(second) is some(b) and a < b
+}
+
+// Whether two paths fork, and the first then takes the part that was declared earlier.
+pub spec fn leads_earlier(parts: Parts, a: [Text], b: [Text]) -> Bool {
+  claim if result { not a.is_prefix_of(b) and not b.is_prefix_of(a) }
+
+  if a.is_empty() or b.is_empty() { return false }
+  if a[0] != b[0] { return is_before(parts, a[0], b[0]) }
+  shape = parts.get(a[0]) else return false
+  leads_earlier(shape.parts.value, a[1..], b[1..])
+}
+
 // Extends a path until it names a part that has no parts of its own.
 pub spec fn extended_to_solid(parts: Parts, path: [Text]) -> [Text] {
   claim if leads_somewhere(parts, path) {
@@ -113,5 +149,15 @@ pub proof fn leads_through_part(parts: Parts, path: [Text], found: Parts, inner:
 
   if path.size > 0 {
     leads_through_part(parts[path[0]].parts.value, path[1..], found, inner[1..])
+  }
+}
+
+pub proof fn forks_in_order(parts: Parts, fork: [Text], found: Parts, a: [Text], b: [Text]) {
+  require has_parts_at(parts, fork, found) and fork.is_prefix_of(a) and fork.is_prefix_of(b)
+  require a.size > fork.size and b.size > fork.size and is_before(found, a[fork.size], b[fork.size])
+  claim leads_earlier(parts, a, b)
+
+  if fork.size > 0 {
+    forks_in_order(parts[fork[0]].parts.value, fork[1..], found, a[1..], b[1..])
   }
 }
