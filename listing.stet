@@ -53,13 +53,47 @@ pub fn PartMap.entries(self, path: [Text] = []) -> List<Entry> fails Mistake {
 // Returns every take and loan that still holds some of a part, or by default of any value, oldest
 // first. These are all the reasons why it can't be taken.
 pub fn PartMap.holds(self, path: [Text] = []) -> List<Operation<Tag>> fails Mistake {
+  claim succeeds == (path.is_empty() or @is_declared(path))
+  claim if fails Mistake(mistake) { mistake == :unknown_path(path) }
+  claim if succeeds {
+    every operation: Operation<Tag> {
+      includes(result, operation) == @is_partly_held_by(path, operation)
+    }
+  }
+
+  claim if succeeds { result.strictly_sorted((a, b) => a.number < b.number) }
+  claim if succeeds and not path.is_empty() { result.is_empty() == @can_take(path) }
+
   if parts_at(@values, path) is none { fail Mistake.unknown_path(path) }
   var holds = List<Frozen<Operation<Tag>>>()
   @taken.collect_overlaps(path, edit holds)
   @exclusive.collect_overlaps(path, edit holds)
   @shared.collect_overlaps(path, edit holds)
+  prove every hold in holds {
+    @is_partly_held_by(path, hold.value) and @has_done(hold.value)
+  } by {
+    @found_hold_is_in_force(path, hold)
+  }
+
+  prove every held: List<Text> {
+    if overlap(held, path) and @taken_by(held) is some(hold) { includes(holds, hold) }
+  } by {
+    prove overlap(held[..@taken.cover_depth(held)], path)
+  }
+
+  spec found = holds
   holds.sort_by_int(hold => hold.number)
+  proof dedup_keeps_each_number(holds)
   holds.dedup_by(hold => hold.number)
+  prove every hold in holds {
+    @is_partly_held_by(path, hold.value) and @has_done(hold.value)
+  }
+
+  prove every hold in found {
+    any kept in holds { identical(kept.value, hold.value) }
+  }
+
+  proof if holds.size > 0 { @hold_blocks_take(path, holds[0].value) }
   holds.map(hold => hold.value)
 }
 

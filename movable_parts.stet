@@ -9,7 +9,7 @@ part listing, refusal, terms, proofs/listing
 
 must only panic explicitly
 
-import ./core/marks { Marks, overlap }
+import ./core/marks { Marks, includes, overlap }
 import ./core/shape {
   Parts, extended_to_solid, forks_in_order, has_parts_at, is_before, leads_earlier, leads_somewhere,
   leads_to_solid, parts_at,
@@ -57,6 +57,10 @@ pub type PartMap<Tag: Owned + Copy> {
       path.size > 0 and leads_somewhere(@values, path)
     }
   }
+  claim @taken.never_nests()
+  // Each hold is on a path that a list can hold, so the claims here about every path reach them
+  // all.
+  claim @taken.fits_in(1 << 48) and @exclusive.fits_in(1 << 48) and @shared.fits_in(1 << 48)
   claim every name: Text { @values.has(name) == @declarations.has(name) }
   // Each record is of an earlier operation, of the right kind, on that part or else an ancestor.
   claim every name, declaration in @declarations {
@@ -314,6 +318,8 @@ fn PartMap.refusal(self, action: Action, path: [Text]) -> Refusal<Tag>? fails Mi
         and (action == :lend(:shared) or @is_unlent(path, :shared))
         and (action is :refill or @is_complete(path)))
   }
+
+  claim if succeeds and result is none and action is :take { @taken.is_clear(path) }
 
   if not @has(path) { fail Mistake.unknown_path(path) }
   if refusal_by(@exclusive, action, path) is some(refusal) { return refusal }

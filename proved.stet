@@ -1,7 +1,7 @@
 // Laws about several calls. This file is only here for its proofs, and users can't import it.
 
 import ./core/marks { overlap }
-import ./movable_parts { Mistake, Mode, Operation, PartMap, Status }
+import ./movable_parts { Mistake, Mode, Operation, PartMap, Refusal, Status }
 
 pub type Change = take | refill | lend(Mode) | return_loan(Int?)
 
@@ -76,4 +76,14 @@ pub fn refill_all(edit map: PartMap<Text>, whole: [Text], refills: [List<Text>])
 pub proof fn numbers_are_unique(map: PartMap<Text>, a: Operation<Text>, b: Operation<Text>) {
   require map.history().has(a) and map.history().has(b)
   claim (a.number == b.number) == (a == b)
+}
+
+// The cause of a refusal is always among the holds that are reported for that part.
+pub fn cause_and_holds(
+  map: PartMap<Text>,
+  path: [Text],
+) -> (Refusal<Text>?, List<Operation<Text>>) {
+  claim if succeeds and result.0 is some(refusal) { result.1.has(refusal.cause) }
+
+  (map.why_not_take(path), map.holds(path))
 }

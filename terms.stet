@@ -72,6 +72,19 @@ pub spec fn PartMap.can_lend(self, path: [Text], mode: Mode) -> Bool {
   if mode is :shared { @can_share(path) } else { @can_take(path) }
 }
 
+// Whether an operation is a take that has left all of a part missing, or a loan that was made on it
+// and hasn't been returned.
+pub spec fn PartMap.is_held_by(self, path: [Text], operation: Operation<Tag>) -> Bool {
+  (@taken_by(path) is some(hold) and identical(hold.value, operation))
+    or (operation.action is :lend(mode)
+      and any loan in @loans_on(path, mode) { identical(loan.value, operation) })
+}
+
+// Whether an operation holds a part, an ancestor or a descendant.
+pub spec fn PartMap.is_partly_held_by(self, path: [Text], operation: Operation<Tag>) -> Bool {
+  any held: List<Text> { overlap(held, path) and @is_held_by(held, operation) }
+}
+
 // Whether there's a loan in this mode of a part or an ancestor.
 pub spec fn PartMap.is_lent(self, path: [Text], mode: Mode) -> Bool {
   match mode {

@@ -68,6 +68,7 @@ pub fn Marks.find_overlap(self, path: [Text]) -> List<Text>? {
   }
 
   claim if path.is_empty() and not @is_empty() { result is not none }
+  claim (result is none) == @is_clear(path)
 
   if @is_marked() { return [] }
   if @parts.is_empty() { return none }
@@ -81,11 +82,30 @@ pub fn Marks.find_overlap(self, path: [Text]) -> List<Text>? {
 
 // Adds every mark that's on this path, an ancestor or a descendant to a list.
 pub fn Marks.collect_overlaps(self, path: [Text], edit found: List<Mark>) {
+  spec first = old found.size
+
   claim terminates
+  claim (old found).is_prefix_of(found)
+  claim every index in first..found.size { @has_overlapping(path, found[index]) }
+  claim every other: List<Text> {
+    if overlap(other, path) {
+      every mark in @at(other) { includes(found, mark) }
+    }
+  }
 
   found.extend(@here)
   if path.is_empty() {
-    for _, part in @parts { part.collect_overlaps(path, edit found) }
+    for _, part in @parts {
+      invariant (old found + @here).is_prefix_of(found)
+      invariant every index in first..found.size { @has_overlapping(path, found[index]) }
+      invariant every other: List<Text> {
+        if other.size > 0 and not _rest.has(other[0]) {
+          every mark in @at(other) { includes(found, mark) }
+        }
+      }
+
+      part.collect_overlaps(path, edit found)
+    }
   } else if @parts.get(path[0]) is some(part) {
     part.collect_overlaps(path[1..], edit found)
   }
@@ -95,6 +115,11 @@ pub fn Marks.add(edit self, path: [Text], take mark: Mark) {
   decreases path.size
   claim terminates
   claim not @is_empty()
+  claim every depth: Size {
+    if (old self).fits_in(depth) and path.size <= depth { @fits_in(depth) }
+  }
+
+  claim if (old self).never_nests() and (old self).is_clear(path) { @never_nests() }
   claim identical(@at(path), (old self).at(path) + [old mark])
   claim every other: List<Text> { other == path or identical(@at(other), (old self).at(other)) }
   claim every other: List<Text> {
@@ -117,6 +142,10 @@ pub fn Marks.add(edit self, path: [Text], take mark: Mark) {
 pub fn Marks.remove(edit self, path: [Text], index: Size) -> Mark {
   proved require index < @at(path).size
   claim terminates
+  claim every depth: Size {
+    if (old self).fits_in(depth) { @fits_in(depth) }
+  }
+
   claim identical(result, (old self).at(path)[index])
   claim identical(@at(path), (old self).at(path).without(index))
   claim every other: List<Text> { other == path or identical(@at(other), (old self).at(other)) }
@@ -133,6 +162,11 @@ pub fn Marks.remove(edit self, path: [Text], index: Size) -> Mark {
 pub fn Marks.clear(edit self, path: [Text], declared: Parts) {
   proved require leads_somewhere(declared, path)
   claim terminates
+  claim every depth: Size {
+    if (old self).fits_in(depth) and path.size <= depth { @fits_in(depth) }
+  }
+
+  claim if (old self).never_nests() { @never_nests() }
   claim every other: List<Text> {
     if overlap(other, path) { @cover(other) is none }
   }
@@ -204,10 +238,42 @@ pub spec fn Marks.within(self, path: [Text]) -> Marks<Mark>? {
 pub spec fn Marks.cover_depth(self, path: [Text]) -> Int {
   claim 0 <= result <= path.size
   claim if @cover(path) is not none { @at(path[..result]).size > 0 }
+  claim identical(@cover(path), @at(path[..result]).first())
 
   if @here.size > 0 or path.is_empty() { return 0 }
   part = @parts.get(path[0]) else return 0
   1 + part.cover_depth(path[1..])
+}
+
+// Whether nothing marks a path, an ancestor or a descendant.
+pub spec fn Marks.is_clear(self, path: [Text]) -> Bool {
+  if path.is_empty() { return @here.is_empty() and @parts.is_empty() }
+  @here.is_empty() and if @parts.get(path[0]) is some(part) { part.is_clear(path[1..]) }
+}
+
+// Whether this mark is on a path, an ancestor or a descendant.
+pub spec fn Marks.has_overlapping(self, path: [Text], mark: Mark) -> Bool {
+  if includes(@here, mark) { return true }
+  if path.is_empty() {
+    return any _, part in @parts { part.has_overlapping(path, mark) }
+  }
+
+  @parts.get(path[0]) is some(part) and part.has_overlapping(path[1..], mark)
+}
+
+// Whether no path in the tree has more names than this.
+pub spec fn Marks.fits_in(self, depth: Int) -> Bool {
+  every _, part in @parts { depth > 0 and part.fits_in(depth - 1) }
+}
+
+// Whether each mark is the only one on its path, and has none below it.
+pub spec fn Marks.never_nests(self) -> Bool {
+  if @here.size > 0 { return @here.size == 1 and @parts.is_empty() }
+  every _, part in @parts { part.never_nests() }
+}
+
+pub spec fn includes<T: Exact>(items: [T], wanted: T) -> Bool {
+  any item in items { identical(item, wanted) }
 }
 
 // A mark that covers a whole covers everything in it.
@@ -236,5 +302,44 @@ pub proof fn Marks.covers_nothing_past_its_end(self, outer: [Text], inner: [Text
 
   if outer.size > 0 and @parts.get(outer[0]) is some(part) {
     part.covers_nothing_past_its_end(outer[1..], inner[1..])
+  }
+}
+
+pub proof fn Marks.marks_are_covers(self, path: [Text]) {
+  require @never_nests()
+  claim every mark in @at(path) { identical(@cover(path), some(mark)) }
+
+  if path.size > 0 and @parts.get(path[0]) is some(part) { part.marks_are_covers(path[1..]) }
+}
+
+// Whether a mark is on some real path of at most `depth` names that overlaps this one.
+pub spec fn Marks.is_on_a_path(self, path: [Text], mark: Mark, depth: Int) -> Bool {
+  any held: List<Text> {
+    held.size <= depth and overlap(held, path) and includes(@at(held), mark)
+  }
+}
+
+pub proof fn Marks.overlapping_has_a_path(self, path: [Text], mark: Mark, depth: Int) {
+  require @has_overlapping(path, mark) and @fits_in(depth) and 0 <= depth <= 1 << 48
+  claim @is_on_a_path(path, mark, depth)
+
+  if includes(@here, mark) {
+    prove includes(@at([]), mark)
+  } else {
+    spec rest = if path.is_empty() { path } else { path[1..] }
+    prove every name, part in @parts {
+      if (path.is_empty() or path[0] == name) and part.has_overlapping(rest, mark) {
+        @is_on_a_path(path, mark, depth)
+      }
+    } by {
+      part.overlapping_has_a_path(rest, mark, depth - 1)
+      prove every held: List<Text> {
+        if held.size < depth and overlap(held, rest) and includes(part.at(held), mark) {
+          @is_on_a_path(path, mark, depth)
+        }
+      } by {
+        prove overlap([name] + held, path) and includes(@at([name] + held), mark)
+      }
+    }
   }
 }

@@ -159,3 +159,52 @@ proof fn Cursor.parts_list_whole(self, parts: Parts, entries: [Entry]) {
 
   if @path.is_empty() or not parts.is_empty() { @parts_have_the_smallest(parts) }
 }
+
+proof fn PartMap.found_hold_is_in_force(self, path: [Text], hold: Frozen<Operation<Tag>>) {
+  require @taken.has_overlapping(path, hold)
+    or @exclusive.has_overlapping(path, hold)
+    or @shared.has_overlapping(path, hold)
+  claim @is_partly_held_by(path, hold.value) and @has_done(hold.value)
+
+  if @taken.has_overlapping(path, hold) {
+    @taken.overlapping_has_a_path(path, hold, 1 << 48)
+    prove every held: List<Text> {
+      if includes(@taken.at(held), hold) { @is_held_by(held, hold.value) and @has_done(hold.value) }
+    } by {
+      @taken.marks_are_covers(held)
+    }
+  } else if @exclusive.has_overlapping(path, hold) {
+    @exclusive.overlapping_has_a_path(path, hold, 1 << 48)
+  } else {
+    @shared.overlapping_has_a_path(path, hold, 1 << 48)
+  }
+}
+
+proof fn PartMap.hold_blocks_take(self, path: [Text], operation: Operation<Tag>) {
+  require @is_partly_held_by(path, operation) and path.size <= 1 << 48 and are_names(path)
+  claim not @can_take(path)
+
+  prove every held: List<Text> {
+    if overlap(held, path) and @taken_by(held) is not none { not @can_take(path) }
+  } by {
+    spec marked = held[..@taken.cover_depth(held)]
+    prove overlap(marked, path) and @is_declared(marked) and @taken_by(marked) is not none
+    if marked.is_prefix_of(path) { @taken.covers_inside(marked, path) }
+  }
+}
+
+proof fn dedup_keeps_each_number<Tag: Owned + Copy>(holds: [Frozen<Operation<Tag>>]) {
+  spec kept = holds.deduped_by(hold => hold.number)
+
+  require holds.sorted((a, b) => a.number < b.number)
+
+  claim kept.strictly_sorted((a, b) => a.number < b.number)
+  claim every hold in kept { includes(holds, hold) }
+  claim every hold in holds {
+    any other in kept { other.number == hold.number }
+  }
+
+  claim holds.size == 0 or kept[kept.size - 1].number == holds[holds.size - 1].number
+
+  if holds.size > 0 { dedup_keeps_each_number(holds[..holds.size - 1]) }
+}
