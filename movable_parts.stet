@@ -12,7 +12,7 @@ must only panic explicitly
 import ./core/marks { Marks, includes, overlap }
 import ./core/shape {
   Parts, extended_to_solid, forks_in_order, has_parts_at, is_before, leads_earlier, leads_somewhere,
-  leads_to_solid, parts_at,
+  leads_to_solid, name_text, parts_at,
 }
 
 pub type Shape = shape.Shape

@@ -120,6 +120,18 @@ test "different paths never print alike" {
   expect path_text([`"a`, `b\"`]) == `"\"a"."b\\\""`
 }
 
+test "no two short paths of awkward names print alike" {
+  letters: List<Text> = ["", "a", ".", `"`, `\`]
+  names = Set.of(letters.flat_map(first => letters.map(second => first + second))).keys()
+  var paths: List<List<Text>> = [[]], longest = copy paths
+  for _ in 0..3 {
+    longest = longest.flat_map(path => names.map(name => path + [name]))
+    paths.extend(longest)
+  }
+
+  expect Set.of(paths.map(path => path_text(path))).size == paths.size
+}
+
 test "a whole can't be taken or refilled while a part is lent" {
   var parts = garage()
   parts.lend(at("car.engine.valve"), each(Mode.all), 20)

@@ -75,8 +75,3 @@ fn request_text(action: Action, path: [Text]) -> Text {
 
 // Joins a path's names with dots. A name that could be misread there is put in quotes.
 pub fn path_text(path: [Text]) -> Text { path.map(name => name_text(name)).join(".") }
-
-fn name_text(name: Str) -> Text {
-  if not name.is_empty() and not name.has('.') and not name.has('"') { return name }
-  "\"{name.replace("\\", "\\\\").replace("\"", "\\\"")}\""
-}

@@ -10,7 +10,13 @@ pub type Parts = Map<Text, Shape>
 pub data RepeatedName { name: Text }
 
 RepeatedName is Shown {
-  fn text(self) -> Text { "two parts are named {@name}" }
+  fn text(self) -> Text { "two parts are named {name_text(@name)}" }
+}
+
+// A name as messages show it, which is in quotes if it could be misread in a path.
+pub fn name_text(name: Str) -> Text {
+  if not name.is_empty() and not name.has('.') and not name.has('"') { return name }
+  "\"{name.replace("\\", "\\\\").replace("\"", "\\\"")}\""
 }
 
 // The shape of something that has no parts.

@@ -12,6 +12,12 @@ test "siblings can't share a name" {
   expect Shape.of(["x", "y", "x"]) fails RepeatedName { name: "x" }
 }
 
+test "a repeated name is quoted as it would be in a path" {
+  expect "{RepeatedName { name: "x" }}" == "two parts are named x"
+  expect "{RepeatedName { name: "" }}" == `two parts are named ""`
+  expect "{RepeatedName { name: "M3.5" }}" == `two parts are named "M3.5"`
+}
+
 test "a name may be any text, and may be used again at another level" {
   inner = Shape.of(["bolt M3.5", ""])
   outer = Shape.nested([("bolt M3.5", inner)])
