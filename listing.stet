@@ -124,12 +124,7 @@ fn PartMap.cursor(self, path: [Text]) -> Cursor<Tag> {
     path: proof_only([]),
   }
 
-  for done, name in path {
-    invariant identical(cursor.map, self) and cursor.path == path[..done]
-
-    cursor = cursor.enter(name)
-  }
-
+  for name in path { cursor = cursor.enter(name) }
   cursor
 }
 
@@ -138,9 +133,13 @@ fn Cursor.enter(self, name: Text) -> Cursor<Tag> {
 
   claim identical(result.map, @map) and identical(result.path, @path + [name])
 
-  proof @map.taken.enters_in_turn(@path, name)
-  proof @map.exclusive.enters_in_turn(@path, name)
-  proof @map.shared.enters_in_turn(@path, name)
+  // In each tree, one more step leads to where the longer path does.
+  proof {
+    @map.taken.enters_in_turn(@path, name)
+    @map.exclusive.enters_in_turn(@path, name)
+    @map.shared.enters_in_turn(@path, name)
+  }
+
   Cursor {
     taken: @taken?.enter(name),
     exclusive: @exclusive?.enter(name),
@@ -213,18 +212,11 @@ fn Cursor.list(self, parts: Parts, edit path: List<Text>, edit entries: List<Ent
         and not _rest.has(entries[index].path[@path.size])
     }
 
-    invariant if @map.paths_fit_in_lists() {
-      every index in first..entries.size { @map.is_entry_of(@path, entries[index]) }
-    }
-
     invariant every done, _ in parts {
       if not _rest.has(done) { @map.lists_all_of(@path + [done], entries) }
     }
 
-    invariant @map.is_in_declared_order(entries, first)
-
     spec next = entries.size
-    prove every index in first..next { is_before(parts, entries[index].path[@path.size], name) }
     proof @leads_to_part(parts, name)
     path.push(name)
     @enter(name).list(shape.parts.value, edit path, edit entries)

@@ -57,6 +57,7 @@ pub type PartMap<Tag: Owned + Copy> {
       path.size > 0 and leads_somewhere(@values, path)
     }
   }
+  // No part is missing because of two takes.
   claim @taken.never_nests()
   // Each hold is on a path that a list can hold, so the claims here about every path reach them
   // all.

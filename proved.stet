@@ -30,6 +30,8 @@ pub fn status_beside(edit map: PartMap<Text>, change: Change, path: [Text], sibl
 
   spec before = map
   change_beside(edit map, change, path, sibling) catch _ {}
+
+  // Before and after, a part's loans are those on the way down to it, which the change wasn't on.
   prove every smallest: List<Text> {
     if not overlap(path, smallest) and map.is_solid(smallest) {
       map.status_of_solid(smallest) == before.status_of_solid(smallest)

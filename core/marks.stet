@@ -289,10 +289,7 @@ pub proof fn Marks.covers_inside(self, outer: [Text], inner: [Text]) {
 pub proof fn Marks.enters_in_turn(self, path: [Text], name: Text) {
   claim identical(@within(path + [name]), @within(path)?.within([name]))
 
-  if path.size > 0 and @parts.get(path[0]) is some(part) {
-    part.enters_in_turn(path[1..], name)
-    prove identical((path + [name])[1..], path[1..] + [name])
-  }
+  if path.size > 0 and @parts.get(path[0]) is some(part) { part.enters_in_turn(path[1..], name) }
 }
 
 // Where the tree has no branch, nothing is covered.
@@ -323,9 +320,7 @@ pub proof fn Marks.overlapping_has_a_path(self, path: [Text], mark: Mark, depth:
   require @has_overlapping(path, mark) and @fits_in(depth) and 0 <= depth <= 1 << 48
   claim @is_on_a_path(path, mark, depth)
 
-  if includes(@here, mark) {
-    prove includes(@at([]), mark)
-  } else {
+  if not includes(@here, mark) {
     spec rest = if path.is_empty() { path } else { path[1..] }
     prove every name, part in @parts {
       if (path.is_empty() or path[0] == name) and part.has_overlapping(rest, mark) {

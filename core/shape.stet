@@ -50,7 +50,6 @@ pub fn Shape.nested(parts: [(Text, Shape)]) -> Shape fails RepeatedName {
   var by_name = Map<Text, Shape>()
   for done, (name, shape) in parts {
     invariant by_name.keys() == names[..done]
-    invariant every index in 0..done { not names[..index].has(names[index]) }
     invariant every part in parts[..done] { identical(by_name.get(part.0), some(part.1)) }
 
     if by_name.put(name, shape) is not none { fail RepeatedName { name } }
@@ -143,7 +142,6 @@ pub proof fn leads_to_part(parts: Parts, path: [Text], found: Parts, name: Text)
 
   if path.size > 0 {
     leads_to_part(parts[path[0]].parts.value, path[1..], found, name)
-    prove identical((path + [name])[1..], path[1..] + [name])
   }
 }
 

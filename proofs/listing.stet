@@ -70,6 +70,7 @@ proof fn Cursor.tells_status_where_it_ends(self) {
     @map.is_all(@path, :present)
   }
 
+  // In each tree, a mark covers all that's inside it, and a missing branch covers nothing.
   prove every smallest: List<Text> {
     if @path.is_prefix_of(smallest) {
       (if @map.taken_by(@path) is not none { @map.status_of_solid(smallest) == :taken })
@@ -188,7 +189,6 @@ proof fn PartMap.hold_blocks_take(self, path: [Text], operation: Operation<Tag>)
     if overlap(held, path) and @taken_by(held) is not none { not @can_take(path) }
   } by {
     spec marked = held[..@taken.cover_depth(held)]
-    prove overlap(marked, path) and @is_declared(marked) and @taken_by(marked) is not none
     if marked.is_prefix_of(path) { @taken.covers_inside(marked, path) }
   }
 }
