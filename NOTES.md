@@ -14,6 +14,8 @@
 4. Once I've refilled every missing part, I can use the whole again.
 5. A refusal changes nothing, and points to an earlier operation that's still in the way, on that part, an ancestor or a descendant.
 6. A value is shown in parts only where they differ, and as one again when they agree.
+7. What I'm shown of a part matches what I can do with it: it's present, and has no holds, exactly when I can take it.
+8. No two of a map's operations have the same number, so a return by number never ends someone else's loan.
 
 ## Other rules
 - If several operations are in the way, a refusal names an exclusive loan before a shared one, and a loan before a take. Within one kind it prefers the outermost ancestor, and the oldest loan of a path. A take that's been partly refilled ranks by the parts that it still holds. Among descendants it may name any, but the same calls always give the same answer.

@@ -61,16 +61,32 @@ A map stores only its declarations and what's taken or lent now. Shapes are shar
 The calls recurse once for each level of a shape. In a native program 100,000 levels work, and 200,000 run out of stack, which is a panic. A browser's stack is far smaller.
 
 ## What's proved
-- `take` succeeds exactly when the path is declared, nothing in it is missing, and no loan overlaps it. `declare`, `lend`, `refill` and `return_loan` likewise succeed exactly when the rules above say so, and the `why_not` questions agree with `take` and `lend`.
+- `take` succeeds exactly when the path is declared, nothing in it is missing, and no loan overlaps it. `declare`, `lend`, `refill` and `return_loan` likewise succeed exactly when the rules above say so, and the `why_not` questions give the very refusal that `take` or `lend` would.
 - An exclusive loan never overlaps another loan, and nothing is both lent and missing.
-- Taking, refilling, lending or returning a part never changes whether a part beside it can be taken or lent.
+- Taking, refilling, lending or returning a part never changes the status of a part beside it, or whether that can be taken or lent.
 - A whole that isn't lent can be taken once all of its smallest missing parts have been refilled, in any order and any grouping.
-- A call that fails changes nothing. A refusal's cause is an earlier operation on an overlapping path, which is still in force and conflicts with the request.
+- A call that fails changes nothing, and reports the right `Mistake` if it isn't refused. A wrong number for a path that has loans is always `unknown_loan`.
+- A refusal's cause is an earlier operation, just as it was made, on an overlapping path. It's still in force, and conflicts with the request.
+- A refusal names an exclusive loan before a shared one, and a loan before a take. Within one kind it names what holds the outermost ancestor, and the oldest loan of a path.
+- No two operations ever have the same number. A return by number ends the loan that was given that number, and no other.
+- `status` is the status that all of a whole's smallest parts share, and is `:mixed` exactly when they differ. It's `:present` exactly when `take` would succeed. A shared loan would succeed if it's `:present` or `:lent(:shared)`, and be refused if it's `:taken` or `:lent(:exclusive)`.
+- `entries` has each smallest part in exactly one entry, with the right status, in the order of declaration. A whole is shown in parts exactly when they differ.
+- `holds` has exactly the takes and loans that still hold some of a part, each once, oldest first. It's empty exactly when `take` would succeed.
+- A shape has the parts that it was given, in order, and is refused exactly when a name is repeated.
 - The map's storage never keeps a branch that has no take or loan in it.
 
-These are proved for tags of Int, Text and the demo's record, and are about calls that return.
+Where the proofs stop:
+- They're about calls that return or fail, so they don't rule out a panic (see below), and they say nothing about time or memory.
+- They're for the tags that this project uses each call with. That's Int for every call, and Text and the demo's record for some.
+- Those about refilling a whole, and about the statuses that `status` and `entries` give, suppose that no shape is more than 2^48 levels deep. No memory could hold one that is.
+
+## What's checked at run time
+- That the count of operations fits in an Int, and that the stack is deep enough (see Costs).
+- That `status` never meets a hold below a part that has no parts. Only a bug in the package could cause that panic.
 
 ## What's only tested
-- `status`, `entries` and `holds`, and so the way that entries fold. They're compared, along with the other calls, with a plain model, on generated shapes and steps and on every run of four steps on a small value (tests/model.tests).
-- Building shapes, the wording of messages, and which `Mistake` a call reports.
+- The wording of messages, that different paths print differently, and which name a `RepeatedName` reports.
+- That a refusal's `held` is its cause's own path, unless some of that has been refilled.
 - Very wide, very deep and very many values (test/large.stet).
+
+Besides the proofs, the map's calls are compared with a plain model, on generated shapes and steps and on every run of four steps on a small value (tests/model.tests).
