@@ -255,6 +255,23 @@ test "a loan is returned by the path that it was made on" {
     == "can't return car.radio: car.radio was taken (30)"
 }
 
+test "a return isn't blamed on a take, since refilling wouldn't help" {
+  var parts = garage()
+  parts.take(at("car.radio"), 20)
+  expect outcome(() => parts.return_loan(at("car"))) == "can't return car: nothing in it is lent"
+}
+
+test "a return by number isn't blamed on someone else's loan" {
+  var parts = garage()
+  mine = parts.lend(at("car.radio"), :shared, 20)
+  parts.lend(at("car.engine"), :exclusive, 30)
+  expect outcome(() => parts.return_loan(at("car"), mine))
+    == "can't return car: car.radio was lent (20)"
+
+  parts.return_loan(at("car.radio"), mine)
+  expect parts.return_loan(at("car"), mine) fails Mistake.unknown_loan(["car"], mine)
+}
+
 fn listed(parts: PartMap<Int>) -> Text {
   parts.entries().map(entry => "{path_text(entry.path)}={entry.status}").join(" ")
 }
