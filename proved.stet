@@ -74,6 +74,19 @@ pub fn refill_all(edit map: PartMap<Text>, whole: [Text], refills: [List<Text>])
   proof map.smallest_parts_decide(whole)
 }
 
+// A refused return tells me where the loan is: the same call works on the path of its cause, and if
+// I gave a number, the cause is that loan.
+pub fn return_as_told(edit map: PartMap<Text>, path: [Text], number: Int?) -> Bool {
+  claim if succeeds { result }
+
+  _ = map.return_loan(path, number) catch Refusal(refusal) {
+    loan = map.return_loan(refusal.cause.path, number) catch _ { return false }
+    return number is none or loan == refusal.cause
+  }
+
+  true
+}
+
 // A number names just one operation, whether or not that's still in force.
 pub proof fn numbers_are_unique(map: PartMap<Text>, a: Operation<Text>, b: Operation<Text>) {
   require map.history().has(a) and map.history().has(b)
