@@ -18,7 +18,7 @@
 8. No two of a map's operations have the same number, so a return by number never ends someone else's loan.
 
 ## Other rules
-- If several operations are in the way, a refusal names an exclusive loan before a shared one, and a loan before a take. Within one kind it prefers the outermost ancestor, and the oldest loan of a path. A take that's been partly refilled ranks by the parts that it still holds. Among descendants it may name any, but the same calls always give the same answer.
+- A refused return by number names that loan. Otherwise, if several operations are in the way, a refusal names an exclusive loan before a shared one, and a loan before a take. Within one kind it prefers the outermost ancestor, and the oldest loan of a path. A take that's been partly refilled ranks by the parts that it still holds. Among descendants it may name any, but the same calls always give the same answer.
 - Only declarations, takes and loans that succeed are numbered, since nothing else can cause a refusal.
 - A part whose parts are all lent is listed as lent, but each of those loans is still returned by its own path.
 - Entries come in the order in which values and parts were declared.

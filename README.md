@@ -39,7 +39,7 @@ A path is a list of names: that of a value, and then one for each level of its p
 | `refill(path)` | Makes all of a part present. If it was taken in a larger whole, the rest stays missing. | An overlapping loan |
 | `lend(path, :exclusive, tag)` | Lends a part, and returns the loan's number. | The same as `take` |
 | `lend(path, :shared, tag)` | Lends a part that others may share, and returns the loan's number. | Anything in it that's missing, or an overlapping exclusive loan |
-| `return_loan(path)`, `return_loan(path, number)` | Ends the newest loan on exactly that path, or the one with that number, and returns it. | An overlapping take or loan, if the path has no loan of its own |
+| `return_loan(path)`, `return_loan(path, number)` | Ends the newest loan on exactly that path, or the one with that number, and returns it. | A loan of an ancestor or a descendant, if the path has none of its own. With a number, only by that loan |
 
 A call that fails changes nothing. It fails with one of these, and both print as a sentence:
 - A `Refusal`, if an earlier operation is in the way. Its `cause` has that operation's `number`, `action`, `path` and `tag`, and `held` is a part that the cause still holds.
@@ -56,7 +56,7 @@ A call that fails changes nothing. It fails with one of these, and both print as
 To follow two branches of a program, copy the map. There's no call that merges two maps, or that removes a value.
 
 ## Costs
-A map stores only its declarations and what's taken or lent now. Shapes are shared, so one with 2^100 parts costs no more than its description. A change or a `why_not` question follows one path, and takes about a microsecond in a value with 200,000 parts. But the first refill inside a taken whole also visits the siblings along its path, and a return by number passes the other loans of that same path. `status`, `entries` and `holds` visit what's expanded.
+A map stores only its declarations and what's taken or lent now. Shapes are shared, so one with 2^100 parts costs no more than its description. A change or a `why_not` question follows one path, and takes about a microsecond in a value with 200,000 parts. But the first refill inside a taken whole also visits the siblings along its path, and a return by number passes the other loans of that same path, or all of a part's holds if it has none. `status`, `entries` and `holds` visit what's expanded.
 
 The calls recurse once for each level of a shape. In a native program 100,000 levels work, and 200,000 run out of stack, which is a panic. A browser's stack is far smaller.
 
@@ -65,9 +65,10 @@ The calls recurse once for each level of a shape. In a native program 100,000 le
 - An exclusive loan never overlaps another loan, and nothing is both lent and missing.
 - Taking, refilling, lending or returning a part never changes the status of a part beside it, or whether that can be taken or lent.
 - A whole that isn't lent can be taken once all of its smallest missing parts have been refilled, in any order and any grouping.
-- A call that fails changes nothing, and reports the right `Mistake` if it isn't refused. A wrong number for a path that has loans is always `unknown_loan`.
+- A call that fails changes nothing, and reports the right `Mistake` if it isn't refused. A return that isn't refused reports `nothing_lent` if no loan overlaps the part, and otherwise `unknown_loan` for a wrong number.
 - A refusal's cause is an earlier operation, just as it was made, on an overlapping path. It's still in force, and conflicts with the request.
-- A refusal names an exclusive loan before a shared one, and a loan before a take. Within one kind it names what holds the outermost ancestor, and the oldest loan of a path.
+- A refusal names an exclusive loan before a shared one, and a loan before a take. Within one kind it names what holds the outermost ancestor, and the oldest loan of a path. But a return by number names the loan with that number.
+- A refused return never blames a take, and the same call succeeds on the path of its cause.
 - No two operations ever have the same number. A return by number ends the loan that was given that number, and no other.
 - `status` is the status that all of a whole's smallest parts share, and is `:mixed` exactly when they differ. It's `:present` exactly when `take` would succeed. A shared loan would succeed if it's `:present` or `:lent(:shared)`, and be refused if it's `:taken` or `:lent(:exclusive)`.
 - `entries` has each smallest part in exactly one entry, with the right status, in the order of declaration. A whole is shown in parts exactly when they differ.

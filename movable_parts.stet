@@ -218,7 +218,7 @@ pub fn PartMap.lend(edit self, path: [Text], mode: Mode, take tag: Tag) -> ignor
 }
 
 // Ends a loan that was made on exactly this path, and returns it. That's the newest one, unless a
-// number is given.
+// number is given. It's refused if the loan was made on an ancestor or a descendant instead.
 pub fn PartMap.return_loan(edit self, path: [Text], number: Int? = none) -> ignorable Operation<Tag>
     fails Refusal<Tag> | Mistake {
   spec mode = if (old self).loans_on(path, :exclusive).is_empty() {
@@ -231,20 +231,26 @@ pub fn PartMap.return_loan(edit self, path: [Text], number: Int? = none) -> igno
   spec chosen = before.find_last_where(loan => number is none or number == loan.number)
 
   claim succeeds == (chosen is not none)
-  claim (fails Refusal) == (@is_declared(path) and before.is_empty() and not @can_take(path))
+  claim (fails Refusal)
+    == (@is_declared(path) and before.is_empty() and @has_overlapping_loan(path, number))
+
   claim if fails Mistake(mistake) {
     if not @is_declared(path) {
       mistake == :unknown_path(path)
-    } else if before.is_empty() {
+    } else if @is_unlent(path, :shared) and @is_unlent(path, :exclusive) {
       mistake == :nothing_lent(path)
     } else {
       number is some(wanted) and mistake == :unknown_loan(path, wanted)
     }
   }
 
-  // I'm never told that a loan of this very path is what keeps me from returning it.
-  claim if fails Refusal(refusal) { refusal.cause.action is :take or refusal.cause.path != path }
-  claim if fails Refusal(refusal) { @explains(refusal, :return_loan, path) }
+  // The cause is a loan of another path, and it's the one that I named, if I named one.
+  claim if fails Refusal(refusal) {
+    @blames_rightly(refusal, :return_loan, path)
+      and refusal.cause.path != path
+      and if number is none { @has_first_cause(refusal) } else { number == refusal.cause.number }
+  }
+
   claim if fails { identical(self, old self) }
   claim @has_same_values(old self) and identical(@taken, old @taken)
   claim @has_same_loans_except(old self, path, mode)
@@ -272,8 +278,13 @@ pub fn PartMap.return_loan(edit self, path: [Text], number: Int? = none) -> igno
   }
 
   if not loans.is_empty() and number is some(wanted) { fail Mistake.unknown_loan(path, wanted) }
-  @check(:return_loan, path)
-  fail Mistake.nothing_lent(path)
+  refusal = @refusal(:return_loan, path) else fail Mistake.nothing_lent(path)
+  wanted = number else fail refusal
+  holders = @holds(path)
+  cause = holders.first_where(held => held.number == wanted and held.action is :lend(_))
+    else fail Mistake.unknown_loan(path, wanted)
+
+  fail Refusal { action: :return_loan, path, cause, held: cause.path }
 }
 
 // Returns the refusal that `take` would fail with, or none if it would succeed.
@@ -308,7 +319,7 @@ fn PartMap.check(self, action: Action, path: [Text]) fails Refusal<Tag> | Mistak
 }
 
 // An exclusive loan is in the way of everything, a shared one of everything but another, and a take
-// of everything but a refill.
+// of everything but a refill or a return.
 fn PartMap.refusal(self, action: Action, path: [Text]) -> Refusal<Tag>? fails Mistake {
   claim succeeds == @is_declared(path)
   claim if fails Mistake(mistake) { mistake == :unknown_path(path) }
@@ -317,7 +328,7 @@ fn PartMap.refusal(self, action: Action, path: [Text]) -> Refusal<Tag>? fails Mi
     (result is none)
       == (@is_unlent(path, :exclusive)
         and (action == :lend(:shared) or @is_unlent(path, :shared))
-        and (action is :refill or @is_complete(path)))
+        and (action is :refill | :return_loan or @is_complete(path)))
   }
 
   claim if succeeds and result is none and action is :take { @taken.is_clear(path) }
@@ -328,7 +339,7 @@ fn PartMap.refusal(self, action: Action, path: [Text]) -> Refusal<Tag>? fails Mi
     return refusal
   }
 
-  if action is :refill { none } else { refusal_by(@taken, action, path) }
+  if action is :refill | :return_loan { none } else { refusal_by(@taken, action, path) }
 }
 
 fn refusal_by<Tag: Owned + Copy>(holds: Holds<Tag>, action: Action, path: [Text]) -> Refusal<Tag>? {

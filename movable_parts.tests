@@ -252,7 +252,7 @@ test "a loan is returned by the path that it was made on" {
   expect parts.return_loan(at("car")) fails Refusal { cause: Operation { tag: 20, .. }, .. }
   parts.take(at("car.radio"), 30)
   expect outcome(() => parts.return_loan(at("car.radio")))
-    == "can't return car.radio: car.radio was taken (30)"
+    == "can't return car.radio: nothing in it is lent"
 }
 
 test "a return isn't blamed on a take, since refilling wouldn't help" {

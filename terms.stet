@@ -60,6 +60,14 @@ pub spec fn PartMap.is_unlent(self, path: [Text], mode: Mode) -> Bool {
   }
 }
 
+// Whether there's a loan of a part, an ancestor or a descendant, with this number if one is given.
+pub spec fn PartMap.has_overlapping_loan(self, path: [Text], number: Int?) -> Bool {
+  any other: List<Text>, mode: Mode {
+    overlap(other, path)
+      and any loan in @loans_on(other, mode) { number is none or number == loan.number }
+  }
+}
+
 pub spec fn PartMap.can_take(self, path: [Text]) -> Bool {
   @can_share(path) and @is_unlent(path, :shared)
 }
@@ -147,26 +155,33 @@ pub spec fn PartMap.is_in_declared_order(self, entries: [Entry], first: Size) ->
   }
 }
 
-// Whether a refusal is about this request, and blames an earlier operation on an overlapping path
-// that's still in force and in the way, and that no other comes before in the order of causes.
 pub spec fn PartMap.explains(self, refusal: Refusal<Tag>, action: Action, path: [Text]) -> Bool {
+  @blames_rightly(refusal, action, path) and @has_first_cause(refusal)
+}
+
+// Whether a refusal is about this request, and blames an earlier operation on an overlapping path
+// that's still in force and in the way.
+pub spec fn PartMap.blames_rightly(
+  self,
+  refusal: Refusal<Tag>,
+  action: Action,
+  path: [Text],
+) -> Bool {
   cause = refusal.cause
   is_in_the_way = match cause.action {
     :declare =>
       action is :declare and identical(@declarations.get(refusal.held.first() else ""), some(cause))
-    :take => action is not :refill
+    :take => action is not :refill | :return_loan
       and @taken_by(refusal.held) is some(hold)
       and identical(hold.value, cause)
     :lend(mode) => (mode is :exclusive or action != :lend(:shared))
-      and @loans_on(refusal.held, mode).first() is some(loan)
-      and identical(loan.value, cause)
+      and any loan in @loans_on(refusal.held, mode) { identical(loan.value, cause) }
     :refill | :return_loan => false
   }
 
   refusal.action == action
     and refusal.path == path
     and is_in_the_way
-    and @has_first_cause(refusal)
     and @has_done(cause)
     and overlap(cause.path, path)
     and @is_declared(refusal.held)
@@ -174,11 +189,13 @@ pub spec fn PartMap.explains(self, refusal: Refusal<Tag>, action: Action, path: 
 }
 
 // The order of causes: an exclusive loan, then a shared one, then a take, and within one kind the
-// outermost ancestor.
+// outermost ancestor, and a path's oldest loan.
 pub spec fn PartMap.has_first_cause(self, refusal: Refusal<Tag>) -> Bool {
   path = refusal.path
   match refusal.cause.action {
     :lend(mode) => (mode is :exclusive or @is_unlent(path, :exclusive))
+      and @loans_on(refusal.held, mode).first() is some(oldest)
+      and identical(oldest.value, refusal.cause)
       and every outer: List<Text> {
         if outer.is_prefix_of(path) and @loans_on(outer, mode).size > 0 {
           refusal.cause.path.is_prefix_of(outer)

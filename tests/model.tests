@@ -37,7 +37,7 @@ fn Model.holds_all_of(self, operation: Operation<Int>, path: [Text]) -> Bool {
 fn Model.blockers(self, action: Action, path: [Text]) -> List<Operation<Int>> {
   @holding(path).filter(earlier => match action {
     :lend(:shared) => earlier.action != :lend(:shared)
-    :refill => earlier.action != :take
+    :refill | :return_loan => earlier.action != :take
     else => true
   })
 }
@@ -159,13 +159,19 @@ fn run(edit parts: PartMap<Int>, edit model: Model, step: Step, path: [Text], ta
 
 fn run_return(edit parts: PartMap<Int>, edit model: Model, path: [Text], number: Int?) {
   loans = model.loans(path)
+  nearby = model.blockers(:return_loan, path)
   if loans.last_where(held => number is none or number == held.number) is some(loan) {
     expect parts.return_loan(path, number) == loan
     model.holds.retain(hold => hold.operation != loan)
-  } else if not loans.is_empty() and number is some(wrong) {
-    expect parts.return_loan(path, wrong) fails Mistake.unknown_loan(path, wrong)
-  } else if model.holding(path).is_empty() {
+  } else if nearby.is_empty() {
     expect parts.return_loan(path, number) fails Mistake.nothing_lent(path)
+  } else if number is some(wanted) {
+    if loans.is_empty() and nearby.first_where(held => held.number == wanted) is some(cause) {
+      refusal = Refusal { action: :return_loan, path, cause, held: cause.path }
+      expect parts.return_loan(path, wanted) fails Refusal(refusal)
+    } else {
+      expect parts.return_loan(path, wanted) fails Mistake.unknown_loan(path, wanted)
+    }
   } else {
     expect_refusal(edit parts, model, :return_loan, path, (edit map) => {
       map.return_loan(path, number)
