@@ -1,0 +1,44 @@
+// Checks that a call's time doesn't grow much faster than its input. Each call is compared with the
+// time that its map took to build, so the machine's speed doesn't matter.
+
+import movable_parts { Action, PartMap, Shape }
+
+const depth = 100_000
+
+data Sample { title: Text, parts: PartMap<Int>, build_time: Duration }
+
+// A value that has one part at each level, and then two at the bottom, of which one is held.
+fn chain(action: Action) -> Sample {
+  start = Clock.monotonic()
+  var shape = Shape.of(["link", "spare"]), parts = PartMap<Int>.new()
+  for _ in 2..depth { shape = Shape.nested([("link", shape)]) }
+  parts.declare("link", shape, 0)
+  hold(edit parts, action, links(depth))
+  Sample { title: "a chain after a {action}", parts, build_time: Clock.monotonic() - start }
+}
+
+fn links(count: Size) -> List<Text> { List<Text>.filled(count, "link") }
+
+fn hold(edit parts: PartMap<Int>, action: Action, path: [Text]) {
+  if action is :lend(mode) { parts.lend(path, mode, 0) } else { parts.take(path, 0) }
+}
+
+// Only the time matters here, so the call may fail. It gets several tries, in case the machine is
+// busy.
+fn insist_quick<E>(sample: Sample, what: Str, call: fn(edit PartMap<Int>) fails E) {
+  var times = List<Duration>()
+  for _ in 0..5 {
+    var parts = copy sample.parts
+    start = Clock.monotonic()
+    call(edit parts) catch _ {}
+    time = Clock.monotonic() - start
+    if time <= sample.build_time * 5 { return }
+    times.push(time)
+  }
+
+  panic("{what} took {times} on {sample.title}, which was built in {sample.build_time}")
+}
+
+fn main() {
+  insist_quick(chain(:take), "take", (edit parts) => parts.take(["link"], 0))
+}
