@@ -39,6 +39,19 @@ fn insist_quick<E>(sample: Sample, what: Str, call: fn(edit PartMap<Int>) fails 
   panic("{what} took {times} on {sample.title}, which was built in {sample.build_time}")
 }
 
+fn time_path_calls(sample: Sample, path: [Text]) {
+  insist_quick(sample, "has", (edit parts) => { _ = parts.has(path) })
+  insist_quick(sample, "why_not_take", (edit parts) => { _ = parts.why_not_take(path) })
+  insist_quick(sample, "why_not_lend", (edit parts) => { _ = parts.why_not_lend(path, :shared) })
+  insist_quick(sample, "take", (edit parts) => parts.take(path, 0))
+  insist_quick(sample, "refill", (edit parts) => parts.refill(path))
+  insist_quick(sample, "lend", (edit parts) => { _ = parts.lend(path, :shared, 0) })
+  insist_quick(sample, "return_loan", (edit parts) => { _ = parts.return_loan(path, 2) })
+}
+
 fn main() {
-  insist_quick(chain(:take), "take", (edit parts) => parts.take(["link"], 0))
+  for action in [Action.take, :lend(:shared), :lend(:exclusive)] {
+    sample = chain(action)
+    for size in [1, depth] { time_path_calls(sample, links(size)) }
+  }
 }
