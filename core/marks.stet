@@ -46,16 +46,25 @@ pub fn Marks.on(self, path: [Text]) -> [Mark] {
 // Returns a marked path that is this one, an ancestor or a descendant, if there is any. Nothing
 // above the result is marked.
 pub fn Marks.find_overlap(self, path: [Text]) -> List<Text>? {
+  var found = try @find_overlap_reversed(path)
+  found.reverse()
+  found
+}
+
+// Returns that path with its innermost name first, so that each level adds its name in one step.
+fn Marks.find_overlap_reversed(self, path: [Text]) -> List<Text>? {
+  spec found = (result else []).reversed()
+
   claim terminates
-  claim if result is some(found) {
+  claim if result is not none {
     overlap(found, path) and @at(found).size > 0 and identical(@cover(found), some(@at(found)[0]))
   }
 
-  claim if result is some(found) and (found.is_prefix_of(path) or @cover(path) is not none) {
+  claim if result is not none and (found.is_prefix_of(path) or @cover(path) is not none) {
     identical(@cover(path), @cover(found))
   }
 
-  claim if result is some(found) {
+  claim if result is not none {
     every outer: List<Text> {
       if outer.is_prefix_of(path) and @at(outer).size > 0 { found.is_prefix_of(outer) }
     }
@@ -75,9 +84,9 @@ pub fn Marks.find_overlap(self, path: [Text]) -> List<Text>? {
 
   // Once the path has ended, any branch will do.
   (name, rest) = if path.is_empty() { (@parts.key_at(0), path) } else { (path[0], path[1..]) }
-  var found = try (try @parts.get(name)).find_overlap(rest)
-  found.insert(0, name)
-  found
+  var names = try (try @parts.get(name)).find_overlap_reversed(rest)
+  names.push(name)
+  names
 }
 
 // Adds every mark that's on this path, an ancestor or a descendant to a list.
