@@ -3,12 +3,10 @@
 
 import movable_parts { Action, PartMap, Shape }
 
-const depth = 100_000
-
 data Sample { title: Text, parts: PartMap<Int>, build_time: Duration }
 
 // A value that has one part at each level, and then two at the bottom, of which one is held.
-fn chain(action: Action) -> Sample {
+fn chain(depth: Size, action: Action) -> Sample {
   start = Clock.monotonic()
   var shape = Shape.of(["link", "spare"]), parts = PartMap<Int>.new()
   for _ in 2..depth { shape = Shape.nested([("link", shape)]) }
@@ -51,7 +49,10 @@ fn time_path_calls(sample: Sample, path: [Text]) {
 
 fn main() {
   for action in [Action.take, :lend(:shared), :lend(:exclusive)] {
-    sample = chain(action)
+    depth = 100_000
+    sample = chain(depth, action)
     for size in [1, depth] { time_path_calls(sample, links(size)) }
   }
+
+  insist_quick(chain(20_000, :take), "entries", (edit parts) => { _ = parts.entries() })
 }
