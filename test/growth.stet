@@ -15,6 +15,24 @@ fn chain(depth: Size, action: Action) -> Sample {
   Sample { title: "a chain after a {action}", parts, build_time: Clock.monotonic() - start }
 }
 
+// A value with two long handles. Each ends in a part that's present, and one whose many parts are
+// all missing, but not because of one take.
+fn brooms(depth: Size, width: Size) -> Sample {
+  start = Clock.monotonic()
+  head = Shape.of(List.filled_by(width, index => Text("{index}")))
+  var shape = Shape.nested([("link", head), ("spare", Shape.solid())]), parts = PartMap<Int>.new()
+  for _ in 1..depth { shape = Shape.nested([("link", shape)]) }
+  parts.declare("link", Shape.nested([("left", shape), ("right", shape)]), 0)
+  for side in ["left", "right"] {
+    path = links(1) + [Text(side)] + links(depth)
+    parts.take(path, 0)
+    parts.refill(path + ["0"])
+    parts.take(path + ["0"], 0)
+  }
+
+  Sample { title: "two brooms", parts, build_time: Clock.monotonic() - start }
+}
+
 fn links(count: Size) -> List<Text> { List<Text>.filled(count, "link") }
 
 fn hold(edit parts: PartMap<Int>, action: Action, path: [Text]) {
@@ -47,12 +65,20 @@ fn time_path_calls(sample: Sample, path: [Text]) {
   insist_quick(sample, "return_loan", (edit parts) => { _ = parts.return_loan(path, 2) })
 }
 
+fn time_reports(sample: Sample) {
+  insist_quick(sample, "status", (edit parts) => { _ = parts.status(["link"]) })
+  for path in [links(0), links(1)] {
+    insist_quick(sample, "holds", (edit parts) => { _ = parts.holds(path) })
+    insist_quick(sample, "entries", (edit parts) => { _ = parts.entries(path) })
+  }
+}
+
 fn main() {
+  time_reports(brooms(1_000, 100_000))
   for action in [Action.take, :lend(:shared), :lend(:exclusive)] {
     depth = 100_000
     sample = chain(depth, action)
     for size in [1, depth] { time_path_calls(sample, links(size)) }
+    time_reports(sample)
   }
-
-  insist_quick(chain(20_000, :take), "entries", (edit parts) => { _ = parts.entries() })
 }
