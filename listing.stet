@@ -22,7 +22,8 @@ pub fn PartMap.status(self, path: [Text]) -> Status fails Mistake {
   if path.is_empty() { fail Mistake.unknown_path(path) }
   parts = parts_at(@values, path) else fail Mistake.unknown_path(path)
   proof if @paths_fit_in_lists() { @status_decides_use(path) }
-  @cursor(path).status(parts)
+  var trail = List<Text>()
+  @cursor(path).status(parts, edit trail)
 }
 
 // Describes a part, or by default every value, in the order of declaration. A whole has one entry
@@ -46,7 +47,7 @@ pub fn PartMap.entries(self, path: [Text] = []) -> List<Entry> fails Mistake {
 
   parts = parts_at(@values, path) else fail Mistake.unknown_path(path)
   var entries = List<Entry>(), here = copy path
-  @cursor(path).list(parts, edit here, edit entries)
+  @cursor(path).list(parts, [], edit here, edit entries)
   entries
 }
 
@@ -149,11 +150,14 @@ fn Cursor.enter(self, name: Text) -> Cursor<Tag> {
   }
 }
 
-// Returns the status of the cursor's part, which has these parts.
-fn Cursor.status(self, parts: Parts) -> Status {
-  proved require @has_parts(parts) and @path.size > 0
+// Returns the status of the cursor's part, which has these parts. If that's mixed, `trail` gets the
+// way down to the deepest mixed part that was seen, innermost name first.
+fn Cursor.status(self, parts: Parts, edit trail: List<Text>) -> Status {
+  proved require @has_parts(parts) and @path.size > 0 and trail.is_empty()
   claim if @map.paths_fit_in_lists() { @map.has_status(@path, result) }
   claim if parts.is_empty() { result is not :mixed }
+  claim is_trail_in(parts, trail) and (trail.is_empty() or result is :mixed)
+  claim if @map.paths_fit_in_lists() { @map.is_mixed_along(@path, trail) }
 
   proof @tells_status_where_it_ends()
   if @taken is some(holds) and holds.is_marked() { return :taken }
@@ -163,6 +167,7 @@ fn Cursor.status(self, parts: Parts) -> Status {
 
   var agreed: Status? = none
   for name, shape in parts {
+    invariant trail.is_empty()
     invariant if agreed is some(so_far) and @map.paths_fit_in_lists() {
       so_far is not :mixed and @map.is_only(@path, so_far)
     }
@@ -175,8 +180,9 @@ fn Cursor.status(self, parts: Parts) -> Status {
     }
 
     proof @leads_to_part(parts, name)
-    status = @enter(name).status(shape.parts.value)
+    status = @enter(name).status(shape.parts.value, edit trail)
     proof @map.part_limits_whole(@path, @path + [name], status)
+    if status is :mixed { trail.push(name) }
     if status is :mixed or (agreed is not none and agreed != status) { return :mixed }
     agreed = status
   }
@@ -185,9 +191,18 @@ fn Cursor.status(self, parts: Parts) -> Status {
   agreed else panic("a hold below a part is on one of its declared parts")
 }
 
-// Adds the entries of the cursor's part, which is at `path` and has these parts.
-fn Cursor.list(self, parts: Parts, edit path: List<Text>, edit entries: List<Entry>) {
-  proved require @has_parts(parts) and path == @path
+// Adds the entries of the cursor's part, which is at `path` and has these parts. `known` is what's
+// left here of an ancestor's trail, which saves each level from searching for the same difference
+// again.
+fn Cursor.list(
+  self,
+  parts: Parts,
+  known: [Text],
+  edit path: List<Text>,
+  edit entries: List<Entry>,
+) {
+  proved require @has_parts(parts) and path == @path and is_trail_in(parts, known)
+  proved require if @map.paths_fit_in_lists() { @map.is_mixed_along(@path, known) }
   spec first = old entries.size
 
   claim path == old path and (old entries).is_prefix_of(entries)
@@ -200,9 +215,12 @@ fn Cursor.list(self, parts: Parts, edit path: List<Text>, edit entries: List<Ent
   claim @map.is_in_declared_order(entries, first)
 
   // The values of a map aren't parts of any whole, so they're never folded together.
-  status = if path.is_empty() { Status.mixed } else { @status(parts) }
+  is_expanded = path.is_empty() or not known.is_empty()
+  var found = List<Text>()
+  status = if is_expanded { Status.mixed } else { @status(parts, edit found) }
   if status is not :mixed { return entries.push(Entry { path, status }) }
 
+  trail = if is_expanded { known } else { found[..] }
   for name, shape in parts {
     invariant path == @path and (old entries).is_prefix_of(entries)
     invariant every index in first..entries.size {
@@ -219,7 +237,8 @@ fn Cursor.list(self, parts: Parts, edit path: List<Text>, edit entries: List<Ent
     spec next = entries.size
     proof @leads_to_part(parts, name)
     path.push(name)
-    @enter(name).list(shape.parts.value, edit path, edit entries)
+    below = if trail.last() == name { trail[..trail.size - 1] } else { [] }
+    @enter(name).list(shape.parts.value, below, edit path, edit entries)
     _ = path.pop()
     prove every earlier in first..next, later in next..entries.size {
       leads_earlier(@map.values, entries[earlier].path, entries[later].path)

@@ -12,6 +12,18 @@ spec fn Cursor.has_parts(self, parts: Parts) -> Bool {
   has_parts_at(@map.values, @path, parts) and if @map.paths_fit_in_lists() { @path.size <= 1 << 48 }
 }
 
+// Whether a trail, which has its innermost name first, leads down through declared parts.
+spec fn is_trail_in(parts: Parts, trail: [Text]) -> Bool {
+  name = trail.last() else return true
+  parts.get(name) is some(part) and is_trail_in(part.parts.value, trail[..trail.size - 1])
+}
+
+// Whether each whole that a trail leads into is mixed.
+spec fn PartMap.is_mixed_along(self, whole: [Text], trail: [Text]) -> Bool {
+  name = trail.last() else return true
+  @is_mixed(whole) and @is_mixed_along(whole + [name], trail[..trail.size - 1])
+}
+
 proof fn Cursor.leads_to_part(self, parts: Parts, name: Text) {
   require @has_parts(parts) and parts.has(name)
   claim has_parts_at(@map.values, @path + [name], parts[name].parts.value)
