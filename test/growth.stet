@@ -73,7 +73,26 @@ fn time_reports(sample: Sample) {
   }
 }
 
+// Two parts are lent in turn, so the numbers of one's loans fall between those of the other's.
+fn time_loan_search(count: Size) {
+  start = Clock.monotonic()
+  var parts = PartMap<Int>.new()
+  parts.declare("book", Shape.of(["text", "index"]), 0)
+  index_loans = List.filled_by(count, reader => {
+    parts.lend(["book", "text"], :shared, reader)
+    parts.lend(["book", "index"], :shared, reader)
+  })
+
+  sample = Sample { title: "a book with many loans", parts, build_time: Clock.monotonic() - start }
+  insist_quick(sample, "looking for each number", (edit map) => {
+    for loan in index_loans {
+      _ = map.return_loan(["book", "text"], loan) catch _ {}
+    }
+  })
+}
+
 fn main() {
+  time_loan_search(30_000)
   time_reports(brooms(1_000, 100_000))
   for action in [Action.take, :lend(:shared), :lend(:exclusive)] {
     depth = 100_000
