@@ -273,8 +273,11 @@ pub fn PartMap.return_loan(edit self, path: [Text], number: Int? = none) -> igno
 
   edit holds = if @exclusive.on(path).is_empty() { @shared } else { @exclusive }
   loans = holds.on(path)
-  if loans.find_last_where(loan => number is none or number == loan.number) is some(index) {
-    return holds.remove(path, index).into_owned()
+
+  // A path's loans are in order of number.
+  last = loans.partition_point(loan => loan.number <= (number else loan.number)) - 1
+  if last >= 0 and (number is none or number == loans[last].number) {
+    return holds.remove(path, last).into_owned()
   }
 
   if not loans.is_empty() and number is some(wanted) { fail Mistake.unknown_loan(path, wanted) }
