@@ -66,14 +66,14 @@ The calls recurse once for each level of a shape. In a native program 100,000 le
 - Taking, refilling, lending or returning a part never changes the status of a part beside it, or whether that can be taken or lent.
 - A whole that isn't lent can be taken once all of its smallest missing parts have been refilled, in any order and any grouping.
 - A call that fails changes nothing, and reports the right `Mistake` if it isn't refused. A return that isn't refused reports `nothing_lent` if no loan overlaps the part, and otherwise `unknown_loan` for a wrong number.
-- A refusal's cause is an earlier operation, just as it was made, on an overlapping path. It's still in force, and conflicts with the request.
+- A refusal's cause is an earlier operation, just as it was made, on an overlapping path. It's still in force, and conflicts with the request. Its `held` is the cause's own path, unless some of that has been refilled.
 - A refusal names an exclusive loan before a shared one, and a loan before a take. Within one kind it names what holds the outermost ancestor, and the oldest loan of a path. But a return by number names the loan with that number.
 - A refused return never blames a take, and the same call succeeds on the path of its cause.
 - No two operations ever have the same number. A return by number ends the loan that was given that number, and no other.
 - `status` is the status that all of a whole's smallest parts share, and is `:mixed` exactly when they differ. It's `:present` exactly when `take` would succeed. A shared loan would succeed if it's `:present` or `:lent(:shared)`, and be refused if it's `:taken` or `:lent(:exclusive)`.
 - `entries` has each smallest part in exactly one entry, with the right status, in the order of declaration. A whole is shown in parts exactly when they differ.
 - `holds` has exactly the takes and loans that still hold some of a part, each once, oldest first. It's empty exactly when `take` would succeed.
-- A shape has the parts that it was given, in order, and is refused exactly when a name is repeated.
+- A shape has the parts that it was given, in order, and is refused exactly when a name is repeated. The name that it reports is such a one.
 - The map's storage never keeps a branch that has no take or loan in it.
 
 Where the proofs stop:
@@ -86,8 +86,7 @@ Where the proofs stop:
 - That `status` never meets a hold below a part that has no parts. Only a bug in the package could cause that panic.
 
 ## What's only tested
-- The wording of messages, that different paths print differently, and which name a `RepeatedName` reports.
-- That a refusal's `held` is its cause's own path, unless some of that has been refilled.
+- The wording of messages, and that different paths print differently.
 - Very wide, very deep and very many values (test/large.stet).
 
 Besides the proofs, the map's calls are compared with a plain model, on generated shapes and steps and on every run of four steps on a small value (tests/model.tests).

@@ -179,6 +179,7 @@ pub spec fn PartMap.blames_rightly(
     :refill | :return_loan => false
   }
 
+  is_partly_refilled = cause.action is :take and @taken_by(cause.path) is none
   refusal.action == action
     and refusal.path == path
     and is_in_the_way
@@ -186,6 +187,7 @@ pub spec fn PartMap.blames_rightly(
     and overlap(cause.path, path)
     and @is_declared(refusal.held)
     and overlap(refusal.held, path)
+    and (refusal.held == cause.path or is_partly_refilled)
 }
 
 // The order of causes: an exclusive loan, then a shared one, then a take, and within one kind the

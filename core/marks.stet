@@ -70,6 +70,12 @@ fn Marks.find_overlap_reversed(self, path: [Text]) -> List<Text>? {
     }
   }
 
+  claim if result is not none {
+    every outer: List<Text> {
+      if outer.is_prefix_of(found) and @cover(outer) is not none { outer == found }
+    }
+  }
+
   claim if result is none {
     every other: List<Text> {
       if overlap(other, path) { @at(other).is_empty() and @cover(other) is none }

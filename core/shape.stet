@@ -29,6 +29,7 @@ pub fn Shape.solid() -> Shape {
 // The shape of something whose parts are all solid.
 pub fn Shape.of(names: [Text]) -> Shape fails RepeatedName {
   claim fails == any index in 0..names.size { names[..index].has(names[index]) }
+  claim if fails RepeatedName(repeated) { is_repeated(names, repeated.name) }
   claim if succeeds {
     result.parts.keys() == names and every _, part in result.parts.value { part.parts.is_empty() }
   }
@@ -42,6 +43,7 @@ pub fn Shape.nested(parts: [(Text, Shape)]) -> Shape fails RepeatedName {
   spec names = parts.map(part => part.0)
 
   claim fails == any index in 0..names.size { names[..index].has(names[index]) }
+  claim if fails RepeatedName(repeated) { is_repeated(names, repeated.name) }
   claim if succeeds {
     result.parts.keys() == names
       and every part in parts { identical(result.parts.get(part.0), some(part.1)) }
@@ -69,6 +71,10 @@ pub fn parts_at(parts: Parts, path: [Text]) -> read Parts? {
 
   if path.is_empty() { return parts }
   parts_at((try parts.get(path[0])).parts.value, path[1..])
+}
+
+spec fn is_repeated(names: [Text], name: Text) -> Bool {
+  any index in 0..names.size { names[index] == name and names[..index].has(name) }
 }
 
 // Whether each name in a path is a part of what comes before it.
