@@ -6,6 +6,9 @@
 - **What does a refusal point to when no earlier operation is in the way?** That's so for an unknown path, a refill with nothing missing, and a return with nothing lent. We report these as a `Mistake`, apart from a `Refusal`, which always has a cause.
 - **Which loan does a return by path end, if that path has several shared ones?** The newest, unless the caller gives a loan's number.
 - **Is a take that's been partly refilled still an "ancestor" when a refusal picks its cause?** Only for a part that it holds all of. So if I take car, refill its engine and take the engine again, a take of car may blame either take. Always blaming the outer one would need a search of the parts, or an index of them.
+- **Should a loan block a refill of the whole around it?** We say yes, since a refill overwrites the whole. That's so even if only another part is missing, or none is. Otherwise it could fill just what's missing, and leave the loan alone.
+- **Do the three larger costs in README.md matter?** SPEC.md gives no sizes, so we say no. Avoiding them would need a take that lists what's been refilled, a tree of each path's loans, and an `==` of our own for shapes.
+- **Should messages escape a name's line breaks and control characters?** We print them as they are, so a caller whose names come from strangers has to check them.
 
 ## Rules that must always hold
 1. I can take a whole only when all its parts are present and none is lent.

@@ -56,7 +56,10 @@ A call that fails changes nothing. It fails with one of these, and both print as
 To follow two branches of a program, copy the map. There's no call that merges two maps, or that removes a value.
 
 ## Costs
-A map stores only its declarations and what's taken or lent now. Shapes are shared, so one with 2^100 parts costs no more than its description. A change or a `why_not` question follows one path, and takes about a microsecond in a value with 200,000 parts. But the first refill inside a taken whole also visits the siblings along its path, and a return by number passes the other loans of that same path, or all of a part's holds if it has none. `status`, `entries` and `holds` visit what's expanded.
+A map stores only its declarations and what's taken or lent now. Shapes are shared, so one with 2^100 parts costs no more than its description. A change or a `why_not` question follows one path, and takes about a microsecond in a value with 200,000 parts. `status`, `entries` and `holds` visit what's expanded. These cost more:
+- The first refill inside a taken whole also visits the siblings along its path, which takes about 15 ms if there are 200,000.
+- A return by number moves the newer loans of that same path along a list, so returning 200,000 loans of one part, oldest first, takes about 4 s. If the path has no loans, it visits what `holds` would.
+- Comparing shapes with `==` visits every part, however much they share, and ignores the order of parts.
 
 The calls recurse once for each level of a shape. In a native program 100,000 levels work, and 200,000 run out of stack, which is a panic. A browser's stack is far smaller.
 
@@ -78,7 +81,7 @@ The calls recurse once for each level of a shape. In a native program 100,000 le
 
 Where the proofs stop:
 - They're about calls that return or fail, so they don't rule out a panic (see below), and they say nothing about time or memory.
-- They're for the tags that this project uses each call with. That's Int for every call, and Text and the demo's record for some.
+- They're for the tags that this project uses each call with. That's Int for every call, and Text and the demo's record for some. The laws in proved.stet, such as those about siblings, refilling a whole and repeating a refused return, are for Text alone.
 - Those about refilling a whole, and about the statuses that `status` and `entries` give, suppose that no shape is more than 2^48 levels deep. No memory could hold one that is.
 
 ## What's checked at run time
@@ -88,5 +91,6 @@ Where the proofs stop:
 ## What's only tested
 - The wording of messages, and that different paths print differently.
 - Very wide, very deep and very many values (test/large.stet).
+- That calls stay quick on a very deep value, and that finding a loan does among very many (test/growth.stet).
 
 Besides the proofs, the map's calls are compared with a plain model, on generated shapes and steps and on every run of four steps on a small value (tests/model.tests).
