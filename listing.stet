@@ -167,7 +167,6 @@ fn Cursor.status(self, parts: Parts, edit trail: List<Text>) -> Status {
 
   var agreed: Status? = none
   for name, shape in parts {
-    invariant trail.is_empty()
     invariant if agreed is some(so_far) and @map.paths_fit_in_lists() {
       so_far is not :mixed and @map.is_only(@path, so_far)
     }

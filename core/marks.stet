@@ -111,6 +111,7 @@ pub fn Marks.collect_overlaps(self, path: [Text], edit found: List<Mark>) {
   found.extend(@here)
   if path.is_empty() {
     for _, part in @parts {
+      // What's been added is the whole's marks, and those of the parts that are done.
       invariant (old found + @here).is_prefix_of(found)
       invariant every index in first..found.size { @has_overlapping(path, found[index]) }
       invariant every other: List<Text> {
