@@ -123,6 +123,37 @@ pub fn PartMap.declare(edit self, name: Text, shape: Shape, take tag: Tag) fails
   @values[name] = shape
 }
 
+// Ends a value, whether its parts are present or missing, and frees its name. It's refused if any
+// of the value is lent.
+pub fn PartMap.remove(edit self, name: Text) fails Refusal<Tag> | Mistake {
+  spec is_unlent =
+    (old self).is_unlent([name], :shared) and (old self).is_unlent([name], :exclusive)
+
+  claim succeeds == ((old self).is_declared([name]) and is_unlent)
+  claim (fails Mistake) == not (old self).is_declared([name])
+  claim if fails Mistake(mistake) { mistake == :unknown_path([name]) }
+  claim if fails Refusal(refusal) { @explains(refusal, :remove, [name]) }
+  claim if fails { identical(self, old self) }
+  claim @has_same_loans(old self) and identical(@history(), (old self).history())
+  claim if succeeds { not @is_declared([name]) }
+  claim if succeeds {
+    @values.keys() == (old @values).keys().filter(other => other != name)
+  }
+
+  claim every other: Text {
+    other == name or identical(@values.get(other), (old @values).get(other))
+  }
+
+  claim every other: List<Text> {
+    if @is_declared(other) { identical(@taken_by(other), (old self).taken_by(other)) }
+  }
+
+  @check(:remove, [name])
+  @taken.clear([name], @values)
+  @declarations.swap_remove(name)
+  @values.retain((other, _) => other != name)  // The others have to keep their order.
+}
+
 // Takes a part, and all that's in it. It's refused if any of that is missing or lent.
 pub fn PartMap.take(edit self, path: [Text], take tag: Tag) fails Refusal<Tag> | Mistake {
   claim succeeds == (old self).can_take(path)
@@ -322,7 +353,7 @@ fn PartMap.check(self, action: Action, path: [Text]) fails Refusal<Tag> | Mistak
 }
 
 // An exclusive loan is in the way of everything, a shared one of everything but another, and a take
-// of everything but a refill or a return.
+// of everything but a refill, a return or a removal.
 fn PartMap.refusal(self, action: Action, path: [Text]) -> Refusal<Tag>? fails Mistake {
   claim succeeds == @is_declared(path)
   claim if fails Mistake(mistake) { mistake == :unknown_path(path) }
@@ -331,7 +362,7 @@ fn PartMap.refusal(self, action: Action, path: [Text]) -> Refusal<Tag>? fails Mi
     (result is none)
       == (@is_unlent(path, :exclusive)
         and (action == :lend(:shared) or @is_unlent(path, :shared))
-        and (action is :refill | :return_loan or @is_complete(path)))
+        and (action is :refill | :return_loan | :remove or @is_complete(path)))
   }
 
   claim if succeeds and result is none and action is :take { @taken.is_clear(path) }
@@ -342,7 +373,7 @@ fn PartMap.refusal(self, action: Action, path: [Text]) -> Refusal<Tag>? fails Mi
     return refusal
   }
 
-  if action is :refill | :return_loan { none } else { refusal_by(@taken, action, path) }
+  if action is :refill | :return_loan | :remove { none } else { refusal_by(@taken, action, path) }
 }
 
 fn refusal_by<Tag: Owned + Copy>(holds: Holds<Tag>, action: Action, path: [Text]) -> Refusal<Tag>? {

@@ -317,3 +317,30 @@ test "values are never folded into each other" {
   expect parts.entries(["car"]) fails Mistake.unknown_path(["car"])
   expect parts.holds(["car"]) fails Mistake.unknown_path(["car"])
 }
+
+test "a value can be removed with parts missing, and its name is then free for any shape" {
+  var parts = garage()
+  for name in ["van", "bus"] { parts.declare(name, Shape.solid(), 20) }
+  parts.take(at(each("car", "car.engine.valve")), 30)
+  parts.remove("car")
+  expect not parts.has(at("car")) and parts.holds().is_empty()
+  expect parts.remove("car") fails Mistake.unknown_path(["car"])
+
+  parts.declare("car", Shape.of(["door"]), 40)
+  expect parts.entries().map(entry => path_text(entry.path)) == ["van", "bus", "car"]
+  expect not parts.has(at("car.engine"))
+  expect parts.lend(at("car.door"), :exclusive, 50) == 6
+}
+
+test "a loan stops a removal, with the usual order of causes" {
+  var parts = garage()
+  parts.take(at("car.wheels"), 20)
+  parts.lend(at("car.engine"), :shared, 30)
+  parts.lend(at("car.radio"), :exclusive, 40)
+  expect outcome(() => parts.remove("car"))
+    == "can't remove car: car.radio was lent exclusively (40)"
+
+  parts.return_loan(at("car.radio"))
+  expect outcome(() => parts.remove("car")) == "can't remove car: car.engine was lent (30)"
+  expect parts.holds().map(hold => hold.tag) == [20, 30]
+}

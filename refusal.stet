@@ -5,7 +5,7 @@ part of movable_parts
 // Shared loans may overlap each other, and an exclusive one overlaps no other.
 pub type Mode = shared | exclusive
 
-pub type Action = declare | take | refill | lend(Mode) | return_loan
+pub type Action = declare | take | refill | lend(Mode) | return_loan | remove
 
 // Something that was done to a map. A map numbers these from 1, in order. The tag is whatever the
 // caller gave, such as a place in a source file or the name of a user.
@@ -44,6 +44,7 @@ Operation<Tag: Owned + Copy + Shown> is Shown {
       :lend(:shared) => "lent"
       :lend(:exclusive) => "lent exclusively"
       :return_loan => "returned"
+      :remove => "removed"
     }
 
     "{path_text(@path)} was {done} ({@tag})"
@@ -70,6 +71,7 @@ fn request_text(action: Action, path: [Text]) -> Text {
     :lend(:shared) => "lend {path_text(path)}"
     :lend(:exclusive) => "lend {path_text(path)} exclusively"
     :return_loan => "return {path_text(path)}"
+    :remove => "remove {path_text(path)}"
   }
 }
 
