@@ -5,7 +5,7 @@
 
 pub module
 
-part listing, refusal, terms, proofs/listing
+part listing, points, refusal, terms, proofs/listing
 
 must only panic explicitly
 
@@ -30,6 +30,9 @@ pub type PartMap<Tag: Owned + Copy> {
   exclusive: Holds<Tag>,
   shared: Holds<Tag>,
   last_number: Int,
+  // A point is the map as it was, without any points of its own.
+  points: Map<Int, PartMap<Tag>>,
+  last_point: Int,
   // Every declaration, take and loan that has succeeded. Only proofs have this, so it never grows
   // in a running program.
   past: ProofOnly<List<Operation<Tag>>>,
@@ -76,10 +79,18 @@ pub type PartMap<Tag: Owned + Copy> {
     are_loans(@exclusive.at(path), path, :exclusive, @past)
       and are_loans(@shared.at(path), path, :shared, @past)
   }
+  // A point is from this map's own past, and stays as it was until it's discarded.
+  claim every number, point in @points {
+    1 <= number <= @last_point and point.past.is_prefix_of(@past)
+  }
+  claim @last_point >= 0
+  claim every pub method except [save, discard] {
+    identical(@points, old @points) and @last_point == old @last_point
+  }
 
 pub fn PartMap.new() -> PartMap<Tag> {
   claim every path: List<Text> { not result.is_declared(path) }
-  claim result.history().is_empty()
+  claim result.history().is_empty() and result.saves() == 0
 
   PartMap {
     values: Map(),
@@ -88,6 +99,8 @@ pub fn PartMap.new() -> PartMap<Tag> {
     exclusive: Marks.new(),
     shared: Marks.new(),
     last_number: 0,
+    points: Map(),
+    last_point: 0,
     past: proof_only([]),
   }
 }

@@ -27,6 +27,7 @@ pub type Mistake =
   | nothing_missing(List<Text>)
   | nothing_lent(List<Text>)
   | unknown_loan(List<Text>, Int)
+  | unknown_point(Int)
 
 Refusal<Tag: Owned + Copy + Shown> is Shown {
   fn text(self) -> Text {
@@ -59,6 +60,7 @@ Mistake is Shown {
       :nothing_missing(path) => "can't refill {path_text(path)}: nothing in it is missing"
       :nothing_lent(path) => "can't return {path_text(path)}: nothing in it is lent"
       :unknown_loan(path, number) => "can't return {path_text(path)}: it has no loan {number}"
+      :unknown_point(number) => "there's no saved point {number}"
     }
   }
 }

@@ -25,6 +25,12 @@ pub spec fn PartMap.loans_on(self, path: [Text], mode: Mode) -> [Frozen<Operatio
 // Every declaration, take and loan that has succeeded, oldest first.
 pub spec fn PartMap.history(self) -> [Operation<Tag>] { @past }
 
+// The map as it was at a point, if that's been saved and not discarded.
+pub spec fn PartMap.point(self, number: Int) -> PartMap<Tag>? { @points.get(number) }
+
+// How many points have ever been saved.
+pub spec fn PartMap.saves(self) -> Int { @last_point }
+
 // Whether this is exactly what the operation with its number was.
 pub spec fn PartMap.has_done(self, operation: Operation<Tag>) -> Bool { is_in(@past, operation) }
 
@@ -236,6 +242,14 @@ pub spec fn PartMap.has_same_values(self, other: PartMap<Tag>) -> Bool {
 
 pub spec fn PartMap.has_same_loans(self, other: PartMap<Tag>) -> Bool {
   identical(@shared, other.shared) and identical(@exclusive, other.exclusive)
+}
+
+// Whether two maps have the same values, takes and loans, which is all that any question reads.
+pub spec fn PartMap.has_same_state(self, other: PartMap<Tag>) -> Bool {
+  @has_same_values(other)
+    and identical(@declarations, other.declarations)
+    and identical(@taken, other.taken)
+    and @has_same_loans(other)
 }
 
 // Whether two maps have the same loans, apart from those in one mode on one path.
