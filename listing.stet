@@ -2,8 +2,9 @@
 
 part of movable_parts
 
-// A whole has the status of its parts if they all agree, and is `mixed` otherwise.
-pub type Status = present | taken | lent(Mode) | mixed
+// A whole has the status of its parts if they all agree, and is `mixed` otherwise. A part is
+// `maybe_taken` if it's missing on just some of the branches that have been joined.
+pub type Status = present | taken | maybe_taken | lent(Mode) | mixed
 
 // A part that's alike all the way through, so its status is never `mixed`.
 pub data Entry { path: List<Text>, status: Status }
@@ -66,14 +67,19 @@ pub fn PartMap.holds(self, path: [Text] = []) -> List<Operation<Tag>> fails Mist
   claim if succeeds and not path.is_empty() { result.is_empty() == @can_take(path) }
 
   if parts_at(@values, path) is none { fail Mistake.unknown_path(path) }
-  var holds = List<Frozen<Operation<Tag>>>()
-  @taken.collect_overlaps(path, edit holds)
+  var takes = List<Take<Tag>>()
+  @taken.collect_overlaps(path, edit takes)
+  var holds = takes.map(hold => hold.operation)
   @exclusive.collect_overlaps(path, edit holds)
   @shared.collect_overlaps(path, edit holds)
-  prove every hold in holds {
+  prove every index, hold in holds {
     @is_partly_held_by(path, hold.value) and @has_done(hold.value)
   } by {
-    @found_hold_is_in_force(path, hold)
+    if index < takes.size {
+      @found_take_is_in_force(path, takes[index])
+    } else {
+      @found_loan_is_in_force(path, hold)
+    }
   }
 
   prove every held: List<Text> {
@@ -100,9 +106,9 @@ pub fn PartMap.holds(self, path: [Text] = []) -> List<Operation<Tag>> fails Mist
 
 // One part's place in each of a map's trees, or none where nothing of that kind holds any of it.
 type Cursor<Tag: Owned + Copy> {
-  taken: read Holds<Tag>?,
-  exclusive: read Holds<Tag>?,
-  shared: read Holds<Tag>?,
+  taken: read Takes<Tag>?,
+  exclusive: read Loans<Tag>?,
+  shared: read Loans<Tag>?,
   // Only proofs need to know which part of which map that is.
   map: ProofOnly<PartMap<Tag>>,
   path: ProofOnly<List<Text>>,
@@ -150,6 +156,17 @@ fn Cursor.enter(self, name: Text) -> Cursor<Tag> {
   }
 }
 
+// Returns the status of the cursor's part, if one mark holds all of it.
+fn Cursor.held_status(self) -> Status? {
+  if @taken is some(takes) and takes.here.first() is some(hold) {
+    return if hold.is_maybe { :maybe_taken } else { :taken }
+  }
+
+  if @exclusive is some(loans) and loans.is_marked() { return :lent(:exclusive) }
+  if @shared is some(loans) and loans.is_marked() { return :lent(:shared) }
+  none
+}
+
 // Returns the status of the cursor's part, which has these parts. If that's mixed, `trail` gets the
 // way down to the deepest mixed part that was seen, innermost name first.
 fn Cursor.status(self, parts: Parts, edit trail: List<Text>) -> Status {
@@ -160,9 +177,7 @@ fn Cursor.status(self, parts: Parts, edit trail: List<Text>) -> Status {
   claim if @map.paths_fit_in_lists() { @map.is_mixed_along(@path, trail) }
 
   proof @tells_status_where_it_ends()
-  if @taken is some(holds) and holds.is_marked() { return :taken }
-  if @exclusive is some(holds) and holds.is_marked() { return :lent(:exclusive) }
-  if @shared is some(holds) and holds.is_marked() { return :lent(:shared) }
+  if @held_status() is some(status) { return status }
   if @taken is none and @exclusive is none and @shared is none { return :present }
 
   var agreed: Status? = none

@@ -18,17 +18,20 @@ import ./core/shape {
 pub type Shape = shape.Shape
 pub type RepeatedName = shape.RepeatedName
 
-// One take can come to mark many parts, which share its record.
-type Holds<Tag: Owned + Copy> = Marks<Frozen<Operation<Tag>>>
+// Why a part is missing. One take can come to mark many parts, which share its record.
+type Take<Tag: Owned + Copy> { operation: Frozen<Operation<Tag>>, is_maybe: Bool }
+
+type Takes<Tag: Owned + Copy> = Marks<Take<Tag>>
+type Loans<Tag: Owned + Copy> = Marks<Frozen<Operation<Tag>>>
 
 // A Tag is what the caller wants to be told about an operation when it causes a refusal.
 pub type PartMap<Tag: Owned + Copy> {
   values: Parts,
   declarations: Map<Text, Operation<Tag>>,
   // Each kind of hold has its own tree, so that a search for one kind never has to pass the others.
-  taken: Holds<Tag>,
-  exclusive: Holds<Tag>,
-  shared: Holds<Tag>,
+  taken: Takes<Tag>,
+  exclusive: Loans<Tag>,
+  shared: Loans<Tag>,
   last_number: Int,
   // A point is the map as it was, without any points of its own.
   points: Map<Int, PartMap<Tag>>,
@@ -71,9 +74,7 @@ pub type PartMap<Tag: Owned + Copy> {
     declaration.action is :declare and declaration.path == [name] and is_in(@past, declaration)
   }
   claim every path: List<Text> {
-    if @taken.cover(path) is some(hold) {
-      hold.action is :take and hold.path.is_prefix_of(path) and is_in(@past, hold.value)
-    }
+    if @taken.cover(path) is some(hold) { is_take_of(hold.operation.value, path, @past) }
   }
   claim every path: List<Text> {
     are_loans(@exclusive.at(path), path, :exclusive, @past)
@@ -193,7 +194,7 @@ pub fn PartMap.take(edit self, path: [Text], take tag: Tag) fails Refusal<Tag> |
 
   @check(:take, path)
   operation = @next_operation(:take, path, tag)
-  @taken.add(path, Frozen.of(operation))
+  @taken.add(path, Take { operation: Frozen.of(operation), is_maybe: false })
 }
 
 // Makes a part present again, with all that's in it. If it was taken as part of a larger whole, the
@@ -381,17 +382,24 @@ fn PartMap.refusal(self, action: Action, path: [Text]) -> Refusal<Tag>? fails Mi
   claim if succeeds and result is none and action is :take { @taken.is_clear(path) }
 
   if not @has(path) { fail Mistake.unknown_path(path) }
-  if refusal_by(@exclusive, action, path) is some(refusal) { return refusal }
-  if action != :lend(:shared) and refusal_by(@shared, action, path) is some(refusal) {
+  if refusal_by_loan(@exclusive, action, path) is some(refusal) { return refusal }
+  if action != :lend(:shared) and refusal_by_loan(@shared, action, path) is some(refusal) {
     return refusal
   }
 
-  if action is :refill | :return_loan | :remove { none } else { refusal_by(@taken, action, path) }
+  if action is :refill | :return_loan | :remove { return none }
+  held = try @taken.find_overlap(path)
+  hold = @taken.on(held)[0]
+  Refusal { action, path, cause: hold.operation.value, held, is_maybe_taken: hold.is_maybe }
 }
 
-fn refusal_by<Tag: Owned + Copy>(holds: Holds<Tag>, action: Action, path: [Text]) -> Refusal<Tag>? {
-  held = try holds.find_overlap(path)
-  Refusal { action, path, cause: holds.on(held)[0].value, held }
+fn refusal_by_loan<Tag: Owned + Copy>(
+  loans: Loans<Tag>,
+  action: Action,
+  path: [Text],
+) -> Refusal<Tag>? {
+  held = try loans.find_overlap(path)
+  Refusal { action, path, cause: loans.on(held)[0].value, held }
 }
 
 fn PartMap.next_operation(

@@ -34,6 +34,7 @@ test "a refusal holds the earlier operation" {
     path: ["car"],
     cause: Operation { number: 2, action: :take, path: ["car", "radio"], tag: 20 },
     held: ["car", "radio"],
+    is_maybe_taken: false,
   }
 }
 
@@ -343,4 +344,23 @@ test "a loan stops a removal, with the usual order of causes" {
   parts.return_loan(at("car.radio"))
   expect outcome(() => parts.remove("car")) == "can't remove car: car.engine was lent (30)"
   expect parts.holds().map(hold => hold.tag) == [20, 30]
+}
+
+test "a part that's maybe taken counts as missing, but isn't folded with one that's taken" {
+  var parts = garage()
+  operation = Frozen.of(parts.next_operation(:take, at("car"), 20))
+  parts.taken.add(at("car"), Take { operation, is_maybe: true })
+  expect parts.entries() == [Entry { path: ["car"], status: :maybe_taken }]
+  expect outcome(() => parts.take(at("car.radio"), 30))
+    == "can't take car.radio: car was taken (20), on some branches"
+
+  expect parts.lend(at("car"), each(Mode.all), 30) fails Refusal { is_maybe_taken: true, .. }
+
+  parts.refill(at("car.radio"))
+  parts.take(at("car.radio"), 30)
+  expect parts.entries().map(entry => entry.status) == [:maybe_taken, :maybe_taken, :taken]
+  expect parts.take(at("car.radio"), 40) fails Refusal { is_maybe_taken: false, .. }
+
+  parts.refill(at("car"))
+  expect parts.status(at("car")) == :present
 }

@@ -17,8 +17,11 @@ pub data Refusal<Tag: Owned + Copy> {
   path: List<Text>,
   cause: Operation<Tag>,
   // A part that the cause still holds, and that overlaps `path`. It's the cause's own path, unless
-  // that was taken and some of it has since been refilled.
+  // that was taken, and some of it has since been refilled or a join has split it.
   held: List<Text>,
+  // If the cause is a take, all of `held` is maybe taken if this is true, and otherwise all of it
+  // is taken.
+  is_maybe_taken: Bool = false,
 }
 
 // A request that makes no sense, and for which no earlier operation is to blame.
@@ -32,7 +35,8 @@ pub type Mistake =
 Refusal<Tag: Owned + Copy + Shown> is Shown {
   fn text(self) -> Text {
     still = if @held == @cause.path { "" } else { ", and {path_text(@held)} is still missing" }
-    "can't {request_text(@action, @path)}: {@cause}{still}"
+    maybe = if @is_maybe_taken { ", on some branches" } else { "" }
+    "can't {request_text(@action, @path)}: {@cause}{still}{maybe}"
   }
 }
 

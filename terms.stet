@@ -12,7 +12,14 @@ pub spec fn PartMap.is_solid(self, path: [Text]) -> Bool {
 }
 
 // The take that has left all of a part missing, whether it was of that part or of an ancestor.
-pub spec fn PartMap.taken_by(self, path: [Text]) -> Frozen<Operation<Tag>>? { @taken.cover(path) }
+pub spec fn PartMap.taken_by(self, path: [Text]) -> Frozen<Operation<Tag>>? {
+  @taken.cover(path)?.operation
+}
+
+// Whether such a part is missing on just some of the branches that have been joined.
+pub spec fn PartMap.is_maybe_taken(self, path: [Text]) -> Bool {
+  @taken.cover(path) is some(hold) and hold.is_maybe
+}
 
 // The loans that were made on exactly this path and haven't been returned, oldest first.
 pub spec fn PartMap.loans_on(self, path: [Text], mode: Mode) -> [Frozen<Operation<Tag>>] {
@@ -107,8 +114,9 @@ pub spec fn PartMap.is_lent(self, path: [Text], mode: Mode) -> Bool {
   }
 }
 
-// The status of one of the smallest parts. The map's claims let at most one of these tests pass.
+// The status of one of the smallest parts. The map's claims let it be held in at most one way.
 pub spec fn PartMap.status_of_solid(self, path: [Text]) -> Status {
+  if @is_maybe_taken(path) { return :maybe_taken }
   if @taken_by(path) is not none { return :taken }
   if @is_lent(path, :exclusive) { return :lent(:exclusive) }
   if @is_lent(path, :shared) { :lent(:shared) } else { :present }
@@ -125,6 +133,7 @@ pub spec fn PartMap.is_all(self, whole: [Text], status: Status) -> Bool {
 pub spec fn PartMap.is_mixed(self, whole: [Text]) -> Bool {
   not @is_all(whole, :present)
     and not @is_all(whole, :taken)
+    and not @is_all(whole, :maybe_taken)
     and not @is_all(whole, :lent(:shared))
     and not @is_all(whole, :lent(:exclusive))
 }
@@ -185,7 +194,7 @@ pub spec fn PartMap.blames_rightly(
     :refill | :return_loan | :remove => false
   }
 
-  is_partly_refilled = cause.action is :take and @taken_by(cause.path) is none
+  is_split = cause.action is :take and @taken_by(cause.path) is none
   refusal.action == action
     and refusal.path == path
     and is_in_the_way
@@ -193,7 +202,8 @@ pub spec fn PartMap.blames_rightly(
     and overlap(cause.path, path)
     and @is_declared(refusal.held)
     and overlap(refusal.held, path)
-    and (refusal.held == cause.path or is_partly_refilled)
+    and (refusal.held == cause.path or is_split)
+    and refusal.is_maybe_taken == (cause.action is :take and @is_maybe_taken(refusal.held))
 }
 
 // The order of causes: an exclusive loan, then a shared one, then a take, and within one kind the
@@ -219,6 +229,14 @@ pub spec fn PartMap.has_first_cause(self, refusal: Refusal<Tag>) -> Bool {
 // Whether this is the record of the map's latest operation, with what its caller gave.
 pub spec fn PartMap.is_newest(self, operation: Operation<Tag>, path: [Text], tag: Tag) -> Bool {
   operation.number == @last_number and operation.path == path and identical(operation.tag, tag)
+}
+
+spec fn is_take_of<Tag: Owned + Copy>(
+  operation: Operation<Tag>,
+  path: [Text],
+  past: [Operation<Tag>],
+) -> Bool {
+  operation.action is :take and operation.path.is_prefix_of(path) and is_in(past, operation)
 }
 
 spec fn are_loans<Tag: Owned + Copy>(

@@ -5,7 +5,10 @@
 
 import ./shape { Parts, leads_somewhere }
 
-pub type Marks<Mark: Owned + Copy> { here: List<Mark>, parts: Map<Text, Marks<Mark>> }
+pub type Marks<Mark: Owned + Copy> {
+  pub readonly here: List<Mark>,
+  pub readonly parts: Map<Text, Marks<Mark>>,
+}
   // A part that has no marks in it is always folded away.
   claim every _, part in @parts { part.here.size > 0 or part.parts.size > 0 }
 
@@ -244,7 +247,7 @@ pub spec fn Marks.cover(self, path: [Text]) -> Mark? {
 
 // The tree that's reached by entering each of a path's names in turn.
 pub spec fn Marks.within(self, path: [Text]) -> Marks<Mark>? {
-  claim (result is some(tree) and tree.here.size > 0) == (@cover(path) is not none)
+  claim identical(result?.here.first(), @cover(path))
 
   if @here.size > 0 or path.is_empty() { return self }
   (try @parts.get(path[0])).within(path[1..])
@@ -295,7 +298,7 @@ pub spec fn includes<T: Exact>(items: [T], wanted: T) -> Bool {
 // A mark that covers a whole covers everything in it.
 pub proof fn Marks.covers_inside(self, outer: [Text], inner: [Text]) {
   require outer.is_prefix_of(inner)
-  claim if @cover(outer) is not none { @cover(inner) is not none }
+  claim if @cover(outer) is not none { identical(@cover(inner), @cover(outer)) }
 
   if outer.size > 0 and @parts.get(outer[0]) is some(part) {
     part.covers_inside(outer[1..], inner[1..])

@@ -75,7 +75,9 @@ proof fn Cursor.parts_decide(self, parts: Parts, status: Status) {
 
 // There's no need to look at the parts of a whole that's marked, or that no tree has a branch for.
 proof fn Cursor.tells_status_where_it_ends(self) {
-  claim if @map.taken_by(@path) is not none { @map.is_all(@path, :taken) }
+  spec missing = if @map.is_maybe_taken(@path) { Status.maybe_taken } else { Status.taken }
+
+  claim if @map.taken_by(@path) is not none { @map.is_all(@path, missing) }
   claim if @map.is_lent(@path, :exclusive) { @map.is_all(@path, :lent(:exclusive)) }
   claim if @map.is_lent(@path, :shared) { @map.is_all(@path, :lent(:shared)) }
   claim if @taken is none and @exclusive is none and @shared is none {
@@ -85,7 +87,7 @@ proof fn Cursor.tells_status_where_it_ends(self) {
   // In each tree, a mark covers all that's inside it, and a missing branch covers nothing.
   prove every smallest: List<Text> {
     if @path.is_prefix_of(smallest) {
-      (if @map.taken_by(@path) is not none { @map.status_of_solid(smallest) == :taken })
+      (if @map.taken_by(@path) is not none { @map.status_of_solid(smallest) == missing })
         and (if @map.is_lent(@path, :exclusive) {
           @map.status_of_solid(smallest) == :lent(:exclusive)
         })
@@ -154,7 +156,11 @@ proof fn PartMap.status_decides_use(self, whole: [Text]) {
     and are_names(whole)
   claim @can_take(whole) == @is_all(whole, :present)
   claim if @is_all(whole, :lent(:shared)) { @can_share(whole) and not @can_take(whole) }
-  claim if @is_all(whole, :taken) or @is_all(whole, :lent(:exclusive)) { not @can_share(whole) }
+  claim if @is_all(whole, :taken)
+      or @is_all(whole, :maybe_taken)
+      or @is_all(whole, :lent(:exclusive)) {
+    not @can_share(whole)
+  }
 
   @smallest_loans_decide(whole, :shared)
   @smallest_loans_decide(whole, :exclusive)
@@ -173,23 +179,28 @@ proof fn Cursor.parts_list_whole(self, parts: Parts, entries: [Entry]) {
   if @path.is_empty() or not parts.is_empty() { @parts_have_the_smallest(parts) }
 }
 
-proof fn PartMap.found_hold_is_in_force(self, path: [Text], hold: Frozen<Operation<Tag>>) {
+proof fn PartMap.found_take_is_in_force(self, path: [Text], hold: Take<Tag>) {
   require @taken.has_overlapping(path, hold)
-    or @exclusive.has_overlapping(path, hold)
-    or @shared.has_overlapping(path, hold)
-  claim @is_partly_held_by(path, hold.value) and @has_done(hold.value)
+  claim @is_partly_held_by(path, hold.operation.value) and @has_done(hold.operation.value)
 
-  if @taken.has_overlapping(path, hold) {
-    @taken.overlapping_has_a_path(path, hold, 1 << 48)
-    prove every held: List<Text> {
-      if includes(@taken.at(held), hold) { @is_held_by(held, hold.value) and @has_done(hold.value) }
-    } by {
-      @taken.marks_are_covers(held)
+  @taken.overlapping_has_a_path(path, hold, 1 << 48)
+  prove every held: List<Text> {
+    if includes(@taken.at(held), hold) {
+      @is_held_by(held, hold.operation.value) and @has_done(hold.operation.value)
     }
-  } else if @exclusive.has_overlapping(path, hold) {
-    @exclusive.overlapping_has_a_path(path, hold, 1 << 48)
+  } by {
+    @taken.marks_are_covers(held)
+  }
+}
+
+proof fn PartMap.found_loan_is_in_force(self, path: [Text], loan: Frozen<Operation<Tag>>) {
+  require @exclusive.has_overlapping(path, loan) or @shared.has_overlapping(path, loan)
+  claim @is_partly_held_by(path, loan.value) and @has_done(loan.value)
+
+  if @exclusive.has_overlapping(path, loan) {
+    @exclusive.overlapping_has_a_path(path, loan, 1 << 48)
   } else {
-    @shared.overlapping_has_a_path(path, hold, 1 << 48)
+    @shared.overlapping_has_a_path(path, loan, 1 << 48)
   }
 }
 
