@@ -89,19 +89,33 @@ pub fn PartMap.holds(self, path: [Text] = []) -> List<Operation<Tag>> fails Mist
   }
 
   spec found = holds
-  holds.sort_by_int(hold => hold.number)
-  proof dedup_keeps_each_number(holds)
-  holds.dedup_by(hold => hold.number)
-  prove every hold in holds {
+  kept = oldest_first(holds)
+  prove every hold in kept {
     @is_partly_held_by(path, hold.value) and @has_done(hold.value)
   }
 
   prove every hold in found {
-    any kept in holds { identical(kept.value, hold.value) }
+    any other in kept { identical(other.value, hold.value) }
   }
 
-  proof if holds.size > 0 { @hold_blocks_take(path, holds[0].value) }
-  holds.map(hold => hold.value)
+  proof if kept.size > 0 { @hold_blocks_take(path, kept[0].value) }
+  kept.map(hold => hold.value)
+}
+
+// Puts operations in order, with each one just once.
+fn oldest_first<Tag: Owned + Copy>(
+  take holds: List<Frozen<Operation<Tag>>>,
+) -> List<Frozen<Operation<Tag>>> {
+  claim result.strictly_sorted((a, b) => a.number < b.number)
+  claim every hold in result { includes(old holds, hold) }
+  claim every hold in old holds {
+    any kept in result { kept.number == hold.number }
+  }
+
+  holds.sort_by_int(hold => hold.number)
+  proof dedup_keeps_each_number(holds)
+  holds.dedup_by(hold => hold.number)
+  holds
 }
 
 // One part's place in each of a map's trees, or none where nothing of that kind holds any of it.

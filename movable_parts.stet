@@ -5,7 +5,7 @@
 
 pub module
 
-part listing, points, refusal, terms, proofs/listing
+part listing, merging, points, refusal, terms, proofs/listing
 
 must only panic explicitly
 

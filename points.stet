@@ -62,3 +62,44 @@ pub fn PartMap.discard(edit self, number: Int) fails Mistake {
 
   if @points.swap_remove(number) is none { fail Mistake.unknown_point(number) }
 }
+
+// Makes the map stand for having come by either of two branches: its present state, or a point,
+// which stays as it was.
+pub fn PartMap.join(edit self, number: Int) fails JoinFailure<Tag> | Mistake {
+  point = @points.get(number) else fail Mistake.unknown_point(number)
+  if @find_unshared_declaration(point) is some(declaration) {
+    fail JoinFailure.one_branch_only(declaration)
+  }
+
+  if (@find_clash(point) else point.find_clash(self)) is some((a, b)) {
+    fail if a.number < b.number { JoinFailure.clash(a, b) } else { JoinFailure.clash(b, a) }
+  }
+
+  @taken = merge_takes(@taken, point.taken, @values, 0)
+  @exclusive = merge_loans(@exclusive, point.exclusive)
+  @shared = merge_loans(@shared, point.shared)
+}
+
+// Returns the oldest declaration that just one of two branches has.
+fn PartMap.find_unshared_declaration(self, other: PartMap<Tag>) -> Operation<Tag>? {
+  unshared = @declarations_not_in(other) + other.declarations_not_in(self)
+  unshared.min_by(declaration => declaration.number)
+}
+
+fn PartMap.declarations_not_in(self, other: PartMap<Tag>) -> List<Operation<Tag>> {
+  @declarations.filter((name, ours) => other.declarations.get(name)?.number != ours.number).values()
+}
+
+// Returns a loan that another branch doesn't have and would refuse, with the cause of that refusal.
+fn PartMap.find_clash(self, other: PartMap<Tag>) -> (Operation<Tag>, Operation<Tag>)?
+    fails Mistake {
+  for hold in @holds() {
+    :lend(mode) = hold.action else continue
+    refusal = other.why_not_lend(hold.path, mode) else continue
+
+    // An exclusive loan that's out on both branches is all that's in its own way.
+    if refusal.cause.number != hold.number { return (hold, refusal.cause) }
+  }
+
+  none
+}

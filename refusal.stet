@@ -24,6 +24,13 @@ pub data Refusal<Tag: Owned + Copy> {
   is_maybe_taken: Bool = false,
 }
 
+// Says why two branches can't be joined.
+pub type JoinFailure<Tag: Owned + Copy> =
+  // The oldest declaration that one of the branches lacks.
+  | one_branch_only(Operation<Tag>)
+  // A loan on one branch, and a take or a loan that's in its way on the other. The older is first.
+  | clash(Operation<Tag>, Operation<Tag>)
+
 // A request that makes no sense, and for which no earlier operation is to blame.
 pub type Mistake =
   | unknown_path(List<Text>)
@@ -37,6 +44,15 @@ Refusal<Tag: Owned + Copy + Shown> is Shown {
     still = if @held == @cause.path { "" } else { ", and {path_text(@held)} is still missing" }
     maybe = if @is_maybe_taken { ", on some branches" } else { "" }
     "can't {request_text(@action, @path)}: {@cause}{still}{maybe}"
+  }
+}
+
+JoinFailure<Tag: Owned + Copy + Shown> is Shown {
+  fn text(self) -> Text {
+    match self {
+      :one_branch_only(declaration) => "can't join: {declaration} on one branch only"
+      :clash(older, newer) => "can't join: {older}, but {newer}"
+    }
   }
 }
 

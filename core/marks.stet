@@ -19,6 +19,12 @@ pub fn Marks.new() -> Marks<Mark> {
   Marks { here: [], parts: Map() }
 }
 
+pub fn Marks.of(take here: List<Mark>, take parts: Map<Text, Marks<Mark>>) -> Marks<Mark> {
+  proved require every _, part in parts { not part.is_empty() }
+
+  Marks { here, parts }
+}
+
 pub fn Marks.is_empty(self) -> Bool { @here.is_empty() and @parts.is_empty() }
 
 // Says whether the whole has a mark of its own.
@@ -32,6 +38,16 @@ pub fn Marks.enter(self, name: Text) -> read Marks<Mark>? {
   claim identical(result, @within([name]))
 
   if @is_marked() { self } else { @parts.get(name) }
+}
+
+// Adds the names of the parts that `enter` has a tree of their own for.
+pub fn Marks.add_expanded_names(self, edit names: Set<Text>) {
+  claim every name: Text {
+    names.has(name) == ((old names).has(name) or (not @is_marked() and @parts.has(name)))
+  }
+
+  if @is_marked() { return }
+  for name, _ in @parts { names.add(name) }
 }
 
 // Returns the marks that are on exactly this path, oldest first.

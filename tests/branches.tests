@@ -24,6 +24,11 @@ fn listing(parts: PartMap<Text>) -> Text {
   parts.entries().map(entry => "{path_text(entry.path)} {entry.status}").join(", ")
 }
 
+fn why_not(parts: PartMap<Text>, dotted: Str) -> Text {
+  refusal = parts.why_not_take(at(dotted)) else return "ok"
+  "{refusal}"
+}
+
 fn holders(parts: PartMap<Text>) -> List<Int> { parts.holds().map(hold => hold.number) }
 
 test "going back restores values, takes and loans, and a later point stays usable" {
@@ -49,11 +54,13 @@ test "one name can be two values, and a point's number is never used again" {
   expect parts.save() == 1
   parts.remove("car")
   parts.declare("car", car(), "L2")
+  expect outcome(() => parts.join(1)) == "can't join: car was declared (L1) on one branch only"
   parts.go_back(1)
   expect parts.declare("car", car(), "L3") fails Refusal { cause: Operation { number: 1, .. }, .. }
 
   parts.discard(1)
   expect outcome(() => parts.go_back(1)) == "there's no saved point 1"
+  expect outcome(() => parts.join(1)) == "there's no saved point 1"
   expect outcome(() => parts.discard(1)) == "there's no saved point 1"
   expect parts.save() == 2
 }
@@ -63,6 +70,7 @@ test "a point that was never saved is a mistake" {
   expect parts.save() == 1
   number = each(Int.min_value(), -1, 0, 2, Int.max_value())
   expect parts.go_back(number) fails Mistake.unknown_point(number)
+  expect parts.join(number) fails Mistake.unknown_point(number)
   expect parts.discard(number) fails Mistake.unknown_point(number)
 }
 
@@ -74,4 +82,83 @@ test "a copy of a map has its own points" {
   parts.discard(start)
   other.go_back(start)
   expect listing(other) == "car present" and listing(parts) == ""
+}
+
+test "an if with no else" {
+  var parts = garage()
+  expect parts.save() == 1
+  parts.take(at("car.engine.valve"), "L2")
+  parts.join(1)
+  expect listing(parts)
+    == "car.engine.piston present, car.engine.valve maybe_taken, car.radio present"
+  expect outcome(() => parts.take(at("car"), "L3"))
+    == "can't take car: car.engine.valve was taken (L2), on some branches"
+  parts.refill(at("car.engine.valve"))
+  expect listing(parts) == "car present"
+}
+
+test "an if with an else" {
+  var parts = garage()
+  expect parts.save() == 1
+  parts.take(at("car.engine.valve"), "L2")
+  expect parts.save() == 2
+  parts.go_back(1)
+  parts.take(at("car.engine"), "L3")
+  parts.join(2)
+  expect listing(parts)
+    == "car.engine.piston maybe_taken, car.engine.valve taken, car.radio present"
+  expect holders(parts) == [2, 3]
+  expect why_not(parts, "car.engine.valve")
+    == "can't take car.engine.valve: car.engine.valve was taken (L2)"
+  expect why_not(parts, "car.engine.piston")
+    == "can't take car.engine.piston: car.engine was taken (L3), "
+      + "and car.engine.piston is still missing, on some branches"
+}
+
+test "a loan on either branch is out after the join" {
+  var parts = garage()
+  expect parts.lend(at("car.radio"), :shared, "L2") == 2
+  expect parts.save() == 1
+  parts.return_loan(at("car.radio"))
+  expect parts.lend(at("car.engine"), :shared, "L3") == 3
+  expect parts.save() == 2
+  parts.go_back(1)
+  expect parts.lend(at("car"), :shared, "L4") == 4
+  parts.join(2)
+  expect holders(parts) == [2, 3, 4] and listing(parts) == "car lent(shared)"
+
+  parts.return_loan(at("car"), 4)
+  parts.return_loan(at("car.radio"), 2)
+  parts.return_loan(at("car.engine"), 3)
+  expect listing(parts) == "car present"
+}
+
+test "branches that clash" {
+  var parts = garage()
+  expect parts.save() == 1
+  parts.lend(at("car.radio"), :exclusive, "L2")
+  expect parts.save() == 2
+  parts.go_back(1)
+  parts.take(at("car"), "L3")
+  expect outcome(() => parts.join(2))
+    == "can't join: car.radio was lent exclusively (L2), but car was taken (L3)"
+  expect listing(parts) == "car taken"
+  parts.refill(at("car.radio"))
+  parts.join(2)
+  expect listing(parts) == "car.engine maybe_taken, car.radio lent(exclusive)"
+}
+
+test "a take that a join makes alike all through is blamed as a whole" {
+  var parts = garage()
+  parts.take(at("car"), "L2")
+  start = parts.save()
+  parts.refill(at("car.engine"))
+  first_branch = parts.save()
+  parts.join(start)
+  expect parts.why_not_take(at("car"))?.held != at("car")
+
+  parts.go_back(start)
+  parts.refill(at("car.radio"))
+  parts.join(first_branch)
+  expect why_not(parts, "car.radio") == "can't take car.radio: car was taken (L2), on some branches"
 }

@@ -1,0 +1,92 @@
+// Merges the takes and the loans of two branches. It only visits what one of them has expanded.
+
+part of movable_parts
+
+// What holds a smallest part after a join, given what held it on each branch.
+fn merge_take<Tag: Owned + Copy>(ours: Take<Tag>?, theirs: Take<Tag>?) -> Take<Tag>? {
+  if ours is some(a) and theirs is some(b) {
+    older = if a.operation.number <= b.operation.number { a.operation } else { b.operation }
+    return Take { operation: older, is_maybe: a.is_maybe or b.is_maybe }
+  }
+
+  only = try (ours else theirs)
+  Take { operation: only.operation, is_maybe: true }
+}
+
+// Merges two branches' takes of one whole, which has the `declared` parts and a path of `depth`
+// names.
+fn merge_takes<Tag: Owned + Copy>(
+  ours: Takes<Tag>,
+  theirs: Takes<Tag>,
+  declared: Parts,
+  depth: Int,
+) -> Takes<Tag> {
+  var names = Set<Text>(), parts = Map<Text, Takes<Tag>>()
+  ours.add_expanded_names(edit names)
+  theirs.add_expanded_names(edit names)
+  intact = Takes<Tag>.new()
+  for name in names {
+    parts[name] = merge_takes(
+      ours.enter(name) else intact,
+      theirs.enter(name) else intact,
+      parts_of_held(declared, name),
+      depth + 1,
+    )
+  }
+
+  assemble(parts, merge_take(ours.here.first(), theirs.here.first()), declared, depth)
+}
+
+// Builds a whole's tree from those of some of its parts, and the take that holds all the others.
+// A take that holds all of the whole alike gets one mark, as if it had never been split.
+fn assemble<Tag: Owned + Copy>(
+  take parts: Map<Text, Takes<Tag>>,
+  others: Take<Tag>?,
+  declared: Parts,
+  depth: Int,
+) -> Takes<Tag> {
+  if others is some(hold) {
+    if parts.all((_, part) => is_marked_by(part, hold)) { return Marks.of([hold], Map()) }
+    for name, _ in declared {
+      if not parts.has(name) { parts[name] = Marks.of([hold], Map()) }
+    }
+  } else if not parts.is_empty() and parts.value_at(0).here.first() is some(hold) {
+    is_alike = declared.all((name, _) => parts.get(name) is some(part) and is_marked_by(part, hold))
+
+    // A take of an only part mustn't move up to the whole around it.
+    if is_alike and hold.operation.path.size <= depth { return Marks.of([hold], Map()) }
+  }
+
+  Marks.of([], parts)
+}
+
+fn is_marked_by<Tag: Owned + Copy>(takes: Takes<Tag>, hold: Take<Tag>) -> Bool {
+  takes.here.first() is some(mark)
+    and mark.operation.number == hold.operation.number
+    and mark.is_maybe == hold.is_maybe
+}
+
+// Returns the parts of a part that a tree of holds has a branch for.
+fn parts_of_held(declared: Parts, name: Text) -> read Parts {
+  from declared
+
+  (declared.get(name) else panic("only declared parts are held")).parts.value
+}
+
+// Returns each loan that's out on either branch, once.
+fn merge_loans<Tag: Owned + Copy>(ours: Loans<Tag>, theirs: Loans<Tag>) -> Loans<Tag> {
+  var parts = Map<Text, Loans<Tag>>()
+  for name, part in ours.parts {
+    parts[name] = if theirs.parts.get(name) is some(other) {
+      merge_loans(part, other)
+    } else {
+      part
+    }
+  }
+
+  for name, part in theirs.parts {
+    if not ours.parts.has(name) { parts[name] = part }
+  }
+
+  Marks.of(oldest_first(ours.here + theirs.here), parts)
+}
