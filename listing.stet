@@ -277,3 +277,24 @@ fn Cursor.list(
 
   proof @parts_list_whole(parts, entries)
 }
+
+// Says whether any smallest part of the cursor's part has another status in a second map. Both
+// cursors are at the same part, which has these parts.
+fn Cursor.differs_from(self, other: Cursor<Tag>, parts: Parts) -> Bool {
+  var expanded = Set<Text>()
+  @add_expanded_names(edit expanded)
+  other.add_expanded_names(edit expanded)
+  for name in expanded {
+    if @enter(name).differs_from(other.enter(name), parts_of_held(parts, name)) { return true }
+  }
+
+  // Whatever is left is held by a mark on the whole, or else by nothing.
+  @held_status() != other.held_status()
+    and (parts.is_empty() or parts.any((name, _) => not expanded.has(name)))
+}
+
+fn Cursor.add_expanded_names(self, edit names: Set<Text>) {
+  if @taken is some(takes) { takes.add_expanded_names(edit names) }
+  if @exclusive is some(loans) { loans.add_expanded_names(edit names) }
+  if @shared is some(loans) { loans.add_expanded_names(edit names) }
+}

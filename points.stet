@@ -64,8 +64,9 @@ pub fn PartMap.discard(edit self, number: Int) fails Mistake {
 }
 
 // Makes the map stand for having come by either of two branches: its present state, or a point,
-// which stays as it was.
-pub fn PartMap.join(edit self, number: Int) fails JoinFailure<Tag> | Mistake {
+// which stays as it was. Returns whether any smallest part's status now differs from its status at
+// the point, so a checker repeats a loop's body until that's false.
+pub fn PartMap.join(edit self, number: Int) -> ignorable Bool fails JoinFailure<Tag> | Mistake {
   point = @points.get(number) else fail Mistake.unknown_point(number)
   if @find_unshared_declaration(point) is some(declaration) {
     fail JoinFailure.one_branch_only(declaration)
@@ -78,6 +79,7 @@ pub fn PartMap.join(edit self, number: Int) fails JoinFailure<Tag> | Mistake {
   @taken = merge_takes(@taken, point.taken, @values, 0)
   @exclusive = merge_loans(@exclusive, point.exclusive)
   @shared = merge_loans(@shared, point.shared)
+  @cursor([]).differs_from(point.cursor([]), @values)
 }
 
 // Returns the oldest declaration that just one of two branches has.

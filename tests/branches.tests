@@ -88,7 +88,7 @@ test "an if with no else" {
   var parts = garage()
   expect parts.save() == 1
   parts.take(at("car.engine.valve"), "L2")
-  parts.join(1)
+  expect parts.join(1)
   expect listing(parts)
     == "car.engine.piston present, car.engine.valve maybe_taken, car.radio present"
   expect outcome(() => parts.take(at("car"), "L3"))
@@ -104,7 +104,7 @@ test "an if with an else" {
   expect parts.save() == 2
   parts.go_back(1)
   parts.take(at("car.engine"), "L3")
-  parts.join(2)
+  expect parts.join(2)
   expect listing(parts)
     == "car.engine.piston maybe_taken, car.engine.valve taken, car.radio present"
   expect holders(parts) == [2, 3]
@@ -124,7 +124,7 @@ test "a loan on either branch is out after the join" {
   expect parts.save() == 2
   parts.go_back(1)
   expect parts.lend(at("car"), :shared, "L4") == 4
-  parts.join(2)
+  expect parts.join(2)
   expect holders(parts) == [2, 3, 4] and listing(parts) == "car lent(shared)"
 
   parts.return_loan(at("car"), 4)
@@ -144,7 +144,7 @@ test "branches that clash" {
     == "can't join: car.radio was lent exclusively (L2), but car was taken (L3)"
   expect listing(parts) == "car taken"
   parts.refill(at("car.radio"))
-  parts.join(2)
+  expect parts.join(2)
   expect listing(parts) == "car.engine maybe_taken, car.radio lent(exclusive)"
 }
 
@@ -161,4 +161,76 @@ test "a take that a join makes alike all through is blamed as a whole" {
   parts.refill(at("car.radio"))
   parts.join(first_branch)
   expect why_not(parts, "car.radio") == "can't take car.radio: car was taken (L2), on some branches"
+}
+
+test "a loop is done when a join changes no status" {
+  var parts = garage()
+  expect parts.save() == 1
+  parts.take(at("car.radio"), "L2")
+  parts.refill(at("car.radio"))
+  expect not parts.join(1)
+  expect listing(parts) == "car present"
+
+  parts.take(at("car.radio"), "L3")
+  expect parts.save() == 2
+  parts.refill(at("car.radio"))
+  expect parts.join(2)
+  expect parts.status(at("car.radio")) == :maybe_taken
+
+  expect parts.save() == 3
+  parts.refill(at("car.radio"))
+  expect not parts.join(3)
+  expect parts.status(at("car.radio")) == :maybe_taken and holders(parts) == [3]
+}
+
+test "a new loan of parts that were all lent already changes no status" {
+  var parts = garage()
+  parts.lend(at("car.engine"), :shared, "L2")
+  parts.lend(at("car.radio"), :shared, "L3")
+  start = parts.save()
+  parts.lend(at("car"), :shared, "L4")
+  expect not parts.join(start)
+  expect holders(parts) == [2, 3, 4]
+}
+
+test "a local variable has to be removed before a join" {
+  var parts = garage()
+  expect parts.save() == 1
+  parts.declare("tmp", Shape.solid(), "L2")
+  parts.lend(at("tmp"), :shared, "L3")
+  expect outcome(() => parts.join(1)) == "can't join: tmp was declared (L2) on one branch only"
+  expect outcome(() => parts.remove("tmp")) == "can't remove tmp: tmp was lent (L3)"
+
+  parts.return_loan(at("tmp"))
+  parts.take(at("tmp"), "L4")
+  parts.remove("tmp")
+  expect holders(parts).is_empty()
+  expect not parts.join(1)
+
+  parts.declare("tmp", Shape.solid(), "L5")
+  expect parts.status(at("tmp")) == :present
+  expect parts.lend(at("tmp"), :shared, "L6") == 6
+}
+
+test "a join of a huge shape only visits what's expanded" {
+  var shape = Shape.solid(), parts = PartMap<Text>.new()
+  for _ in 0..100 { shape = Shape.nested([("left", shape), ("right", shape)]) }
+  leftmost = at("v" + ".left".repeat(100))
+  parts.declare("v", shape, "L1")
+  expect parts.save() == 1
+  parts.take(at("v"), "L2")
+  expect parts.save() == 2
+  parts.go_back(1)
+  parts.take(leftmost, "L3")
+  expect parts.join(2)
+
+  entries = parts.entries()
+  expect entries.size == 101 and entries[0].path == leftmost and entries[0].status == :taken
+  expect entries[1..].all(entry => entry.status == :maybe_taken)
+  expect holders(parts) == [2]
+
+  // To answer no, a join has to rule out a difference in every part.
+  expect parts.save() == 3
+  expect not parts.join(3)
+  parts.remove("v")
 }
