@@ -50,7 +50,9 @@ fn assemble<Tag: Owned + Copy>(
     for name, _ in declared {
       if not parts.has(name) { parts[name] = Marks.of([hold], Map()) }
     }
-  } else if not parts.is_empty() and parts.value_at(0).here.first() is some(hold) {
+  }
+
+  if not parts.is_empty() and parts.value_at(0).here.first() is some(hold) {
     is_alike = declared.all((name, _) => parts.get(name) is some(part) and is_marked_by(part, hold))
 
     // A take of an only part mustn't move up to the whole around it.

@@ -163,6 +163,18 @@ test "a take that a join makes alike all through is blamed as a whole" {
   expect why_not(parts, "car.radio") == "can't take car.radio: car was taken (L2), on some branches"
 }
 
+test "an older take stays whole if the other branch took each of its parts" {
+  var parts = garage()
+  start = parts.save()
+  parts.take(at("car"), "L2")
+  first_branch = parts.save()
+  parts.go_back(start)
+  parts.take(at("car.engine"), "L3")
+  parts.take(at("car.radio"), "L4")
+  expect not parts.join(first_branch)
+  expect why_not(parts, "car") == "can't take car: car was taken (L2)" and holders(parts) == [2]
+}
+
 test "a loop is done when a join changes no status" {
   var parts = garage()
   expect parts.save() == 1
