@@ -82,12 +82,12 @@ fn merge_loans<Tag: Owned + Copy>(ours: Loans<Tag>, theirs: Loans<Tag>) -> Loans
     parts[name] = if theirs.parts.get(name) is some(other) {
       merge_loans(part, other)
     } else {
-      part
+      copy part
     }
   }
 
   for name, part in theirs.parts {
-    if not ours.parts.has(name) { parts[name] = part }
+    if not ours.parts.has(name) { parts[name] = copy part }
   }
 
   Marks.of(oldest_first(ours.here + theirs.here), parts)

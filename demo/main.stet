@@ -66,6 +66,8 @@ fn parse(lines: [Str], edit next: Size, indent: Str) -> List<Statement> {
   while lines.get(next)?.strip_prefix(indent) is some(text) {
     next += 1
     line = Line { number: next }
+
+    // allow(may-not-terminate): each call reads a line before it makes another.
     block.push(Statement { line, text, body: parse(lines, edit next, indent + "  ") })
   }
 
@@ -76,6 +78,7 @@ fn check_block(edit parts: PartMap<Line>, block: [Statement]) {
   var locals = List<Text>()
   for index, statement in block {
     match statement.text {
+      // allow(may-not-terminate): this goes no deeper than the program's blocks do.
       "if" => check_if(edit parts, statement, block.get(index + 1))
       "else" if index > 0 and block[index - 1].text == "if" => {}
       "loop" => check_loop(edit parts, statement)
