@@ -40,15 +40,15 @@ fn hold(edit parts: PartMap<Int>, action: Action, path: [Text]) {
 }
 
 // Only the time matters here, so the call may fail. It gets several tries, in case the machine is
-// busy.
-fn insist_quick<E>(sample: Sample, what: Str, call: fn(edit PartMap<Int>) fails E) {
+// busy. `walks` is how many times it has to go through the map.
+fn insist_quick<E>(sample: Sample, what: Str, call: fn(edit PartMap<Int>) fails E, walks: Int = 1) {
   var times = List<Duration>()
   for _ in 0..5 {
     var parts = copy sample.parts
     start = Clock.monotonic()
     call(edit parts) catch _ {}
     time = Clock.monotonic() - start
-    if time <= sample.build_time * 5 { return }
+    if time <= sample.build_time * 5 * walks { return }
     times.push(time)
   }
 
@@ -73,6 +73,42 @@ fn time_reports(sample: Sample) {
   }
 }
 
+fn time_branch_calls(sample: Sample) {
+  var parts = copy sample.parts
+  point = parts.save()
+  saved = Sample { ..sample, parts }
+  insist_quick(saved, "save", (edit map) => { _ = map.save() })
+  insist_quick(saved, "go_back", (edit map) => map.go_back(point))
+  insist_quick(saved, "discard", (edit map) => map.discard(point))
+  insist_quick(saved, "remove", (edit map) => map.remove("link"))
+
+  // It checks each branch's loans, merges the two, and compares the result with the point.
+  insist_quick(saved, "join", (edit map) => { _ = map.join(point) }, walks: 4)
+}
+
+// No call may visit the parts that aren't expanded, or the points that it doesn't name.
+fn time_unexpanded_joins(width: Size) {
+  start = Clock.monotonic()
+  var parts = PartMap<Int>.new()
+  shape = Shape.of(List.filled_by(width, index => Text("{index}")))
+  for name in ["wall", "floor"] { parts.declare(name, shape, 0) }
+  intact = parts.save()
+  parts.take(["wall"], 0)
+  parts.join(intact)
+  parts.lend(["floor", "0"], :shared, 0)
+
+  sample = Sample { title: "two wide values", parts, build_time: Clock.monotonic() - start }
+  insist_quick(sample, "many joins", (edit map) => {
+    for _ in 0..2_000 {
+      point = map.save()
+      map.refill(["wall"])
+      map.take(["wall", "0"], 0)
+      if map.join(point) { panic("the wall was already maybe taken") }
+      map.go_back(point)
+    }
+  })
+}
+
 // Two parts are lent in turn, so the numbers of one's loans fall between those of the other's.
 fn time_loan_search(count: Size) {
   start = Clock.monotonic()
@@ -93,11 +129,13 @@ fn time_loan_search(count: Size) {
 
 fn main() {
   time_loan_search(30_000)
+  time_unexpanded_joins(200_000)
   time_reports(brooms(1_000, 100_000))
   for action in [Action.take, :lend(:shared), :lend(:exclusive)] {
     depth = 100_000
     sample = chain(depth, action)
     for size in [1, depth] { time_path_calls(sample, links(size)) }
     time_reports(sample)
+    time_branch_calls(sample)
   }
 }

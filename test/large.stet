@@ -4,6 +4,7 @@ import movable_parts { PartMap, Shape }
 
 const width = 200_000
 const depth = 5_000
+const greatest_depth = 100_000  // README.md promises this much.
 
 fn insist(fact: Bool, what: Str) {
   if not fact { panic("expected that {what}") }
@@ -79,6 +80,50 @@ fn many_loans() {
   parts.take(["book"], 0)
 }
 
+// One branch takes the whole, and the other takes some of its parts.
+fn join_whole_with_parts(shape: Shape, paths: [List<Text>]) {
+  var parts = PartMap<Int>.new()
+  parts.declare("value", shape, 0)
+  start = parts.save()
+  parts.take(["value"], 1)
+  first_branch = parts.save()
+  parts.go_back(start)
+  for path in paths { parts.take([Text("value")] + path, 2) }
+  insist(parts.join(first_branch), "the other parts are now maybe taken")
+  insist(parts.status(["value"]) is :mixed and parts.holds().size == 1, "the older take holds all")
+  insist(not parts.join(parts.save()), "joining the same state changes nothing")
+  insist(parts.join(start), "nothing was missing at the start")
+  insist(parts.why_not_take(["value"])?.held == ["value"], "the take is whole again")
+  parts.remove("value")
+}
+
+fn wide_join() {
+  names = numbered(width)
+  join_whole_with_parts(Shape.of(names), names[..width / 2].map(name => List.filled(1, name)))
+}
+
+fn deep_join() {
+  var shape = Shape.solid()
+  for _ in 0..greatest_depth { shape = Shape.nested([("left", shape), ("right", shape)]) }
+  join_whole_with_parts(shape, [List<Text>.filled(greatest_depth, "left")])
+}
+
+fn many_values_join() {
+  names = numbered(width)
+  var parts = PartMap<Int>.new()
+  for name in names { parts.declare(name, Shape.solid(), 0) }
+  start = parts.save()
+  for name in names { parts.lend([name], :shared, 1) }
+  first_branch = parts.save()
+  parts.go_back(start)
+  for name in names { parts.lend([name], :shared, 2) }
+  insist(not parts.join(first_branch), "every value was lent already")
+  insist(parts.holds().size == 2 * width, "both branches' loans are out")
+  parts.go_back(start)
+  parts.remove(names[0])
+  insist(parts.entries().map(entry => entry.path[0]) == names[1..], "the others keep their order")
+}
+
 fn timed<E>(title: Str, work: fn() fails E) fails E {
   start = Clock.monotonic()
   work()
@@ -90,4 +135,7 @@ fn main() {
   timed("a value {depth} levels deep", deep_value)
   timed("{width} values", many_values)
   timed("{width / 10} loans of one part", many_loans)
+  timed("joins of a value with {width} parts", wide_join)
+  timed("joins of a value {greatest_depth} levels deep", deep_join)
+  timed("a join of {width} values", many_values_join)
 }
