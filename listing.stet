@@ -172,6 +172,8 @@ fn Cursor.enter(self, name: Text) -> Cursor<Tag> {
 
 // Returns the status of the cursor's part, if one mark holds all of it.
 fn Cursor.held_status(self) -> Status? {
+  claim (result else :present) == @map.status_of_solid(@path) and result != :present
+
   if @taken is some(takes) and takes.here.first() is some(hold) {
     return if hold.is_maybe { :maybe_taken } else { :taken }
   }
@@ -281,12 +283,25 @@ fn Cursor.list(
 // Says whether any smallest part of the cursor's part has another status in a second map. Both
 // cursors are at the same part, which has these parts.
 fn Cursor.differs_from(self, other: Cursor<Tag>, parts: Parts) -> Bool {
+  proved require @has_parts(parts) and @path == other.path
+  claim if @map.paths_fit_in_lists() { result == not @map.has_same_statuses(other.map, @path) }
+
   var expanded = Set<Text>()
   @add_expanded_names(edit expanded)
   other.add_expanded_names(edit expanded)
   for name in expanded {
-    if @enter(name).differs_from(other.enter(name), parts_of_held(parts, name)) { return true }
+    invariant every done in expanded {
+      if not _rest.has(done) and @map.paths_fit_in_lists() {
+        @map.has_same_statuses(other.map, @path + [done])
+      }
+    }
+
+    inner = parts_of_held(parts, name)
+    proof @leads_to_part(parts, name)
+    if @enter(name).differs_from(other.enter(name), inner) { return true }
   }
+
+  proof if @map.paths_fit_in_lists() { @compares_part_by_part(other, parts) }
 
   // Whatever is left is held by a mark on the whole, or else by nothing.
   @held_status() != other.held_status()
@@ -294,6 +309,8 @@ fn Cursor.differs_from(self, other: Cursor<Tag>, parts: Parts) -> Bool {
 }
 
 fn Cursor.add_expanded_names(self, edit names: Set<Text>) {
+  claim every name: Text { names.has(name) == ((old names).has(name) or @expands(name)) }
+
   if @taken is some(takes) { takes.add_expanded_names(edit names) }
   if @exclusive is some(loans) { loans.add_expanded_names(edit names) }
   if @shared is some(loans) { loans.add_expanded_names(edit names) }

@@ -19,22 +19,43 @@ fn merge_takes<Tag: Owned + Copy>(
   ours: Takes<Tag>,
   theirs: Takes<Tag>,
   declared: Parts,
-  depth: Int,
+  depth: Size,
+  path: ProofOnly<List<Text>>,
+  past: ProofOnly<List<Operation<Tag>>>,
 ) -> Takes<Tag> {
+  proved require are_sound(ours, declared, path, past) and are_sound(theirs, declared, path, past)
+  proved require depth == path.size
+  claim are_sound(result, declared, path, past) and is_merge(result, ours, theirs, declared)
+
   var names = Set<Text>(), parts = Map<Text, Takes<Tag>>()
   ours.add_expanded_names(edit names)
   theirs.add_expanded_names(edit names)
   intact = Takes<Tag>.new()
   for name in names {
+    invariant every done: Text { parts.has(done) == (names.has(done) and not _rest.has(done)) }
+    invariant every done, part in parts {
+      declared.get(done) is some(shape)
+        and not part.is_empty()
+        and are_sound(part, shape.parts.value, path + [done], past)
+        and is_merge(
+          part,
+          ours.within([done]) else intact,
+          theirs.within([done]) else intact,
+          shape.parts.value,
+        )
+    }
+
     parts[name] = merge_takes(
       ours.enter(name) else intact,
       theirs.enter(name) else intact,
       parts_of_held(declared, name),
       depth + 1,
+      proof_only(path + [name]),
+      past,
     )
   }
 
-  assemble(parts, merge_take(ours.here.first(), theirs.here.first()), declared, depth)
+  assemble(parts, merge_take(ours.here.first(), theirs.here.first()), declared, depth, path, past)
 }
 
 // Builds a whole's tree from those of some of its parts, and the take that holds all the others.
@@ -43,11 +64,43 @@ fn assemble<Tag: Owned + Copy>(
   take parts: Map<Text, Takes<Tag>>,
   others: Take<Tag>?,
   declared: Parts,
-  depth: Int,
+  depth: Size,
+  path: ProofOnly<List<Text>>,
+  past: ProofOnly<List<Operation<Tag>>>,
 ) -> Takes<Tag> {
+  proved require depth == path.size and depth <= 1 << 48
+  proved require if others is some(hold) { is_take_of(hold.operation.value, path, past) }
+  proved require every name, part in parts {
+    declared.get(name) is some(shape)
+      and not part.is_empty()
+      and are_sound(part, shape.parts.value, path + [name], past)
+  }
+
+  claim are_sound(result, declared, path, past)
+  claim result.is_empty() == ((old parts).is_empty() and others is none)
+  claim if declared.is_empty() { identical(result.here.first(), others) }
+  claim every inner: List<Text> {
+    if inner.size > 0 and leads_somewhere(declared, inner) {
+      if (old parts).get(inner[0]) is some(part) {
+        result.is_clear(inner) == part.is_clear(inner[1..])
+          and identical(result.cover(inner), part.cover(inner[1..]))
+      } else {
+        result.is_clear(inner) == (others is none) and identical(result.cover(inner), others)
+      }
+    }
+  }
+
   if others is some(hold) {
     if parts.all((_, part) => is_marked_by(part, hold)) { return Marks.of([hold], Map()) }
     for name, _ in declared {
+      invariant every done: Text {
+        if (old parts).has(done) or not declared.has(done) or _rest.has(done) {
+          identical(parts.get(done), (old parts).get(done))
+        } else {
+          parts.get(done) is some(part) and identical(part.here, [hold]) and part.parts.is_empty()
+        }
+      }
+
       if not parts.has(name) { parts[name] = Marks.of([hold], Map()) }
     }
   }
@@ -77,8 +130,20 @@ fn parts_of_held(declared: Parts, name: Text) -> read Parts {
 
 // Returns each loan that's out on either branch, once.
 fn merge_loans<Tag: Owned + Copy>(ours: Loans<Tag>, theirs: Loans<Tag>) -> Loans<Tag> {
+  claim every path: List<Text> { is_union(result.at(path), ours.at(path), theirs.at(path)) }
+  claim ours.is_empty() or not result.is_empty()
+  claim every limit: Size {
+    if ours.fits_in(limit) and theirs.fits_in(limit) { result.fits_in(limit) }
+  }
+
   var parts = Map<Text, Loans<Tag>>()
   for name, part in ours.parts {
+    invariant every done: Text {
+      parts.has(done) == (ours.parts.has(done) and not _rest.has(done))
+    }
+
+    invariant every done, merged in parts { is_merged_part(merged, ours, theirs, done) }
+
     parts[name] = if theirs.parts.get(name) is some(other) {
       merge_loans(part, other)
     } else {
@@ -87,8 +152,14 @@ fn merge_loans<Tag: Owned + Copy>(ours: Loans<Tag>, theirs: Loans<Tag>) -> Loans
   }
 
   for name, part in theirs.parts {
+    invariant every done: Text {
+      parts.has(done) == (ours.parts.has(done) or (theirs.parts.has(done) and not _rest.has(done)))
+    }
+
+    invariant every done, merged in parts { is_merged_part(merged, ours, theirs, done) }
+
     if not ours.parts.has(name) { parts[name] = copy part }
   }
 
-  Marks.of(oldest_first(ours.here + theirs.here), parts)
+  Marks.of(oldest_first(copy ours.here + theirs.here), parts)
 }

@@ -5,7 +5,7 @@
 
 pub module
 
-part listing, merging, points, refusal, terms, proofs/listing
+part listing, merging, points, refusal, terms, proofs/listing, proofs/merging, proofs/points
 
 must only panic explicitly
 
@@ -39,6 +39,8 @@ pub type PartMap<Tag: Owned + Copy> {
   // Every declaration, take and loan that has succeeded. Only proofs have this, so it never grows
   // in a running program.
   past: ProofOnly<List<Operation<Tag>>>,
+  // The shape that each of those declarations gave, by its number.
+  shapes: ProofOnly<SpecMap<Int, Shape>>,
 }
   // Operations are numbered from 1, in order, so no two ever have the same number.
   claim @past.size == @last_number
@@ -80,6 +82,9 @@ pub type PartMap<Tag: Owned + Copy> {
     are_loans(@exclusive.at(path), path, :exclusive, @past)
       and are_loans(@shared.at(path), path, :shared, @past)
   }
+  // A declaration has the same shape at every point that has it.
+  claim has_shapes(@values, @declarations, @shapes)
+  claim every _, point in @points { has_shapes(point.values, point.declarations, @shapes) }
   // A point is from this map's own past, and stays as it was until it's discarded.
   claim every number, point in @points {
     1 <= number <= @last_point and point.past.is_prefix_of(@past)
@@ -103,6 +108,7 @@ pub fn PartMap.new() -> PartMap<Tag> {
     points: Map(),
     last_point: 0,
     past: proof_only([]),
+    shapes: proof_only(SpecMap<Int, Shape>()),
   }
 }
 
@@ -134,6 +140,7 @@ pub fn PartMap.declare(edit self, name: Text, shape: Shape, take tag: Tag) fails
   }
 
   @declarations[name] = @next_operation(:declare, [name], tag)
+  @shapes = proof_only(@shapes.with_entry(@last_number, shape))
   @values[name] = shape
 }
 
@@ -151,7 +158,7 @@ pub fn PartMap.remove(edit self, name: Text) fails Refusal<Tag> | Mistake {
   claim @has_same_loans(old self) and identical(@history(), (old self).history())
   claim if succeeds { not @is_declared([name]) }
   claim if succeeds {
-    @values.keys() == (old @values).keys().filter(other => other != name)
+    identical(@values.entry_list(), (old @values).entry_list().filter(value => value.key != name))
   }
 
   claim every other: Text {

@@ -26,6 +26,7 @@ pub fn PartMap.save(edit self) -> Int {
     points: Map(),
     last_point: 0,
     past: @past,
+    shapes: @shapes,
   }
 
   @last_point
@@ -67,23 +68,72 @@ pub fn PartMap.discard(edit self, number: Int) fails Mistake {
 // which stays as it was. Returns whether any smallest part's status now differs from its status at
 // the point, so a checker repeats a loop's body until that's false.
 pub fn PartMap.join(edit self, number: Int) -> ignorable Bool fails JoinFailure<Tag> | Mistake {
+  spec saved = (old self).point(number)
+
+  claim succeeds == (saved is some(other) and (old self).can_join(other))
+  claim (fails Mistake) == (saved is none)
+  claim if fails Mistake(mistake) { mistake == :unknown_point(number) }
+  claim if fails JoinFailure(failure) and saved is some(other) {
+    @explains_join_failure(other, failure)
+  }
+
+  claim if fails { identical(self, old self) }
+  claim @has_same_values(old self) and identical(@declarations, old @declarations)
+  claim identical(@history(), (old self).history())
+  claim if succeeds and saved is some(other) { @is_join_of(old self, other) }
+  claim if succeeds and saved is some(other) and @paths_fit_in_lists() {
+    result == not @has_same_statuses(other, [])
+  }
+
   point = @points.get(number) else fail Mistake.unknown_point(number)
   if @find_unshared_declaration(point) is some(declaration) {
     fail JoinFailure.one_branch_only(declaration)
   }
 
+  prove @has_same_shapes(point)
   if (@find_clash(point) else point.find_clash(self)) is some((a, b)) {
     fail if a.number < b.number { JoinFailure.clash(a, b) } else { JoinFailure.clash(b, a) }
   }
 
-  @taken = merge_takes(@taken, point.taken, @values, 0)
-  @exclusive = merge_loans(@exclusive, point.exclusive)
-  @shared = merge_loans(@shared, point.shared)
+  (taken, exclusive, shared) = @merge_holds(point)
+  @taken = taken
+  @exclusive = exclusive
+  @shared = shared
+  proof @allows_what_both_did(old self, point)
   @cursor([]).differs_from(point.cursor([]), @values)
+}
+
+// Returns the takes, the exclusive loans and the shared loans that a join leaves.
+fn PartMap.merge_holds(self, other: PartMap<Tag>) -> (Takes<Tag>, Loans<Tag>, Loans<Tag>) {
+  proved require @can_join(other) and @has_same_shapes(other) and other.past.is_prefix_of(@past)
+
+  proof {
+    @takes_can_be_merged(self)
+    @takes_can_be_merged(other)
+  }
+
+  taken = merge_takes(@taken, other.taken, @values, 0, proof_only([]), @past)
+  exclusive = merge_loans(@exclusive, other.exclusive)
+  shared = merge_loans(@shared, other.shared)
+  proof {
+    @shapes_decide_paths(other)
+    @merged_loans_are_loans(other, exclusive, :exclusive)
+    @merged_loans_are_loans(other, shared, :shared)
+    @merged_holds_are_apart(other, taken, exclusive, shared)
+    prove every path: List<Text> { is_sound_at(taken, @values, [], @past, path) } by {
+      takes_by_path(taken, @values, [], @past, path)
+    }
+  }
+
+  (taken, exclusive, shared)
 }
 
 // Returns the oldest declaration that just one of two branches has.
 fn PartMap.find_unshared_declaration(self, other: PartMap<Tag>) -> Operation<Tag>? {
+  proved require other.past.is_prefix_of(@past)
+  claim (result is none) == @has_same_declarations(other)
+  claim if result is some(declaration) { @is_oldest_unshared(other, declaration) }
+
   unshared = @declarations_not_in(other) + other.declarations_not_in(self)
   unshared.min_by(declaration => declaration.number)
 }
@@ -95,7 +145,20 @@ fn PartMap.declarations_not_in(self, other: PartMap<Tag>) -> List<Operation<Tag>
 // Returns a loan that another branch doesn't have and would refuse, with the cause of that refusal.
 fn PartMap.find_clash(self, other: PartMap<Tag>) -> (Operation<Tag>, Operation<Tag>)?
     fails Mistake {
-  for hold in @holds() {
+  proved require @has_same_shapes(other)
+  proved require other.past.is_prefix_of(@past) or @past.is_prefix_of(other.past)
+  claim if succeeds and result is some((loan, hold)) { @is_clash(other, loan, hold) }
+  claim succeeds and (result is none) == other.admits_loans_of(self)
+
+  proof @shapes_decide_paths(other)
+  holds = @holds()
+  for done, hold in holds {
+    invariant every loan in holds[..done] {
+      if loan.action is :lend(mode) {
+        other.can_lend(loan.path, mode) or other.is_held_by(loan.path, loan)
+      }
+    }
+
     :lend(mode) = hold.action else continue
     refusal = other.why_not_lend(hold.path, mode) else continue
 

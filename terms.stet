@@ -231,12 +231,25 @@ pub spec fn PartMap.is_newest(self, operation: Operation<Tag>, path: [Text], tag
   operation.number == @last_number and operation.path == path and identical(operation.tag, tag)
 }
 
+spec fn has_shapes<Tag: Owned + Copy>(
+  values: Parts,
+  declarations: Map<Text, Operation<Tag>>,
+  shapes: SpecMap<Int, Shape>,
+) -> Bool {
+  every name, declaration in declarations {
+    identical(values.get(name), shapes.get(declaration.number))
+  }
+}
+
 spec fn is_take_of<Tag: Owned + Copy>(
   operation: Operation<Tag>,
   path: [Text],
   past: [Operation<Tag>],
 ) -> Bool {
-  operation.action is :take and operation.path.is_prefix_of(path) and is_in(past, operation)
+  operation.action is :take
+    and operation.path.size > 0
+    and operation.path.is_prefix_of(path)
+    and is_in(past, operation)
 }
 
 spec fn are_loans<Tag: Owned + Copy>(
@@ -245,12 +258,14 @@ spec fn are_loans<Tag: Owned + Copy>(
   mode: Mode,
   past: [Operation<Tag>],
 ) -> Bool {
-  is_oldest_first = every later in 0..loans.size {
-    every earlier in 0..later { loans[earlier].number < loans[later].number }
-  }
-
-  is_oldest_first and every loan in loans {
+  is_oldest_first(loans) and every loan in loans {
     loan.action == :lend(mode) and loan.path == path and is_in(past, loan.value)
+  }
+}
+
+spec fn is_oldest_first<Tag: Owned + Copy>(loans: [Frozen<Operation<Tag>>]) -> Bool {
+  every later in 0..loans.size {
+    every earlier in 0..later { loans[earlier].number < loans[later].number }
   }
 }
 
@@ -280,6 +295,128 @@ pub spec fn PartMap.has_same_loans_except(
   every each_path: List<Text>, each_mode: Mode {
     (each_path == path and each_mode == mode)
       or identical(@loans_on(each_path, each_mode), other.loans_on(each_path, each_mode))
+  }
+}
+
+pub spec fn PartMap.can_join(self, other: PartMap<Tag>) -> Bool {
+  @has_same_declarations(other) and @admits_loans_of(other) and other.admits_loans_of(self)
+}
+
+pub spec fn PartMap.has_same_declarations(self, other: PartMap<Tag>) -> Bool {
+  every name: Text {
+    identical(@declarations.get(name), other.declarations.get(name))
+  }
+}
+
+// Whether each loan of another branch is out on this one too, or could be made on it.
+pub spec fn PartMap.admits_loans_of(self, other: PartMap<Tag>) -> Bool {
+  every path: List<Text>, mode: Mode {
+    every loan in other.loans_on(path, mode) {
+      @can_lend(path, mode) or @is_held_by(path, loan.value)
+    }
+  }
+}
+
+pub spec fn PartMap.explains_join_failure(
+  self,
+  other: PartMap<Tag>,
+  failure: JoinFailure<Tag>,
+) -> Bool {
+  match failure {
+    :one_branch_only(declaration) => @is_oldest_unshared(other, declaration)
+    :clash(older, newer) => @has_same_declarations(other)
+      and older.number < newer.number
+      and (@is_clash(other, older, newer)
+        or @is_clash(other, newer, older)
+        or other.is_clash(self, older, newer)
+        or other.is_clash(self, newer, older))
+  }
+}
+
+// Whether just one of two branches has this declaration, and they share all that are older.
+pub spec fn PartMap.is_oldest_unshared(
+  self,
+  other: PartMap<Tag>,
+  declaration: Operation<Tag>,
+) -> Bool {
+  name = declaration.path.first() else return false
+  identical(@declarations.get(name), some(declaration))
+      != identical(other.declarations.get(name), some(declaration))
+    and every each: Text {
+      identical(@declarations.get(each), other.declarations.get(each))
+        or ((if @declarations.get(each) is some(ours) { ours.number >= declaration.number })
+          and if other.declarations.get(each) is some(theirs) {
+            theirs.number >= declaration.number
+          })
+    }
+}
+
+// Whether a loan on this branch overlaps a different hold on the other, and they aren't both shared
+// loans.
+pub spec fn PartMap.is_clash(
+  self,
+  other: PartMap<Tag>,
+  loan: Operation<Tag>,
+  hold: Operation<Tag>,
+) -> Bool {
+  loan.action is :lend(mode)
+    and @is_held_by(loan.path, loan)
+    and other.is_partly_held_by(loan.path, hold)
+    and hold.number != loan.number
+    and (mode is :exclusive or hold.action != :lend(:shared))
+}
+
+// Whether a map stands for having come by either of two branches.
+pub spec fn PartMap.is_join_of(self, a: PartMap<Tag>, b: PartMap<Tag>) -> Bool {
+  allows_what_both_do = every path: List<Text> {
+    @can_take(path) == (a.can_take(path) and b.can_take(path))
+      and @can_share(path) == (a.can_share(path) and b.can_share(path))
+  }
+
+  has_their_loans = every path: List<Text>, mode: Mode {
+    has_each_once(@loans_on(path, mode), a.loans_on(path, mode), b.loans_on(path, mode))
+  }
+
+  allows_what_both_do and has_their_loans and every smallest: List<Text> {
+    if @is_solid(smallest) { @is_missing_as_joined(a, b, smallest) }
+  }
+}
+
+// A smallest part is missing if it is on either branch, and is held by the older take. It's only
+// taken for sure if it is on both.
+pub spec fn PartMap.is_missing_as_joined(
+  self,
+  a: PartMap<Tag>,
+  b: PartMap<Tag>,
+  smallest: [Text],
+) -> Bool {
+  (first, second) = (a.taken_by(smallest), b.taken_by(smallest))
+  hold = @taken_by(smallest) else return first is none and second is none
+  is_sure = a.status_of_solid(smallest) is :taken and b.status_of_solid(smallest) is :taken
+  (identical(first, some(hold)) or identical(second, some(hold)))
+    and (if first is some(rival) { hold.number <= rival.number })
+    and (if second is some(rival) { hold.number <= rival.number })
+    and @status_of_solid(smallest) == if is_sure { Status.taken } else { Status.maybe_taken }
+}
+
+// Whether a list has just the loans of two others, each once, oldest first.
+spec fn has_each_once<Tag: Owned + Copy>(
+  loans: [Frozen<Operation<Tag>>],
+  a: [Frozen<Operation<Tag>>],
+  b: [Frozen<Operation<Tag>>],
+) -> Bool {
+  is_oldest_first(loans)
+    and (every loan in loans { includes(a, loan) or includes(b, loan) })
+    and (every loan in a { includes(loans, loan) })
+    and (every loan in b { includes(loans, loan) })
+}
+
+// Whether each of a whole's smallest parts has the same status in another map.
+pub spec fn PartMap.has_same_statuses(self, other: PartMap<Tag>, whole: [Text]) -> Bool {
+  every smallest: List<Text> {
+    if whole.is_prefix_of(smallest) and @is_solid(smallest) {
+      @status_of_solid(smallest) == other.status_of_solid(smallest)
+    }
   }
 }
 

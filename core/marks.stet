@@ -269,6 +269,11 @@ pub spec fn Marks.within(self, path: [Text]) -> Marks<Mark>? {
   (try @parts.get(path[0])).within(path[1..])
 }
 
+// Whether the tree within a path has a tree of its own for this part.
+pub spec fn Marks.expands(self, path: [Text], name: Text) -> Bool {
+  @within(path) is some(tree) and tree.here.is_empty() and tree.parts.has(name)
+}
+
 // How many of a path's names lead to the mark that covers it.
 pub spec fn Marks.cover_depth(self, path: [Text]) -> Int {
   claim 0 <= result <= path.size
@@ -284,6 +289,15 @@ pub spec fn Marks.cover_depth(self, path: [Text]) -> Int {
 pub spec fn Marks.is_clear(self, path: [Text]) -> Bool {
   if path.is_empty() { return @here.is_empty() and @parts.is_empty() }
   @here.is_empty() and if @parts.get(path[0]) is some(part) { part.is_clear(path[1..]) }
+}
+
+// A marked path that overlaps this one, if there is any.
+pub spec fn Marks.marked_path(self, path: [Text]) -> [Text] {
+  claim @is_clear(path) or (overlap(result, path) and @at(result).size > 0)
+
+  if @here.size > 0 or @parts.is_empty() { return [] }
+  index = if path.is_empty() { 0 } else { @parts.position(path[0]) else 0 }
+  [@parts.key_at(index)] + @parts.value_at(index).marked_path(path[min(1, path.size)..])
 }
 
 // Whether this mark is on a path, an ancestor or a descendant.
@@ -334,6 +348,34 @@ pub proof fn Marks.covers_nothing_past_its_end(self, outer: [Text], inner: [Text
 
   if outer.size > 0 and @parts.get(outer[0]) is some(part) {
     part.covers_nothing_past_its_end(outer[1..], inner[1..])
+  }
+}
+
+pub proof fn Marks.covers_unexpanded_alike(self, outer: [Text], inner: [Text]) {
+  require outer.is_prefix_of(inner) and outer.size < inner.size
+  claim @expands(outer, inner[outer.size]) or identical(@cover(inner), @cover(outer))
+
+  if outer.size > 0 and @parts.get(outer[0]) is some(part) {
+    part.covers_unexpanded_alike(outer[1..], inner[1..])
+  }
+}
+
+pub proof fn Marks.marked_path_fits(self, path: [Text], depth: Int) {
+  require @fits_in(depth) and depth >= 0
+  claim @marked_path(path).size <= depth
+
+  if not @parts.is_empty() {
+    spec index = if path.is_empty() { 0 } else { @parts.position(path[0]) else 0 }
+    @parts.value_at(index).marked_path_fits(path[min(1, path.size)..], depth - 1)
+  }
+}
+
+pub proof fn Marks.covers_nothing_that_is_clear(self, outer: [Text], inner: [Text]) {
+  require outer.is_prefix_of(inner)
+  claim if @is_clear(outer) { @cover(inner) is none }
+
+  if outer.size > 0 and @parts.get(outer[0]) is some(part) {
+    part.covers_nothing_that_is_clear(outer[1..], inner[1..])
   }
 }
 
