@@ -1,9 +1,9 @@
 // Laws about several calls. This file is only here for its proofs, and users can't import it.
 
 import ./core/marks { overlap }
-import ./movable_parts { Mistake, Mode, Operation, PartMap, Refusal, Status }
+import ./movable_parts { Mistake, Mode, Operation, PartMap, Refusal, Shape, Status }
 
-pub type Change = take | refill | lend(Mode) | return_loan(Int?)
+pub type Change = take | refill | lend(Mode) | return_loan(Int?) | remove
 
 // Whatever is done to one part, a part beside it can be taken or lent exactly when it could before.
 pub fn change_beside(edit map: PartMap<Text>, change: Change, path: [Text], sibling: [Text]) {
@@ -17,6 +17,7 @@ pub fn change_beside(edit map: PartMap<Text>, change: Change, path: [Text], sibl
     :refill => map.refill(path)
     :lend(mode) => map.lend(path, mode, "")
     :return_loan(number) => map.return_loan(path, number)
+    :remove => if path is [name] { map.remove(name) }
   }
 }
 
@@ -31,17 +32,27 @@ pub fn status_beside(edit map: PartMap<Text>, change: Change, path: [Text], sibl
   spec before = map
   change_beside(edit map, change, path, sibling) catch _ {}
 
+  // A removal only ends the paths inside its own value.
+  prove every smallest: List<Text> {
+    if sibling.is_prefix_of(smallest) and not overlap(path, sibling) {
+      map.is_solid(smallest) == before.is_solid(smallest)
+    }
+  }
+
   // Before and after, a part's loans are those on the way down to it, which the change wasn't on.
   prove every smallest: List<Text> {
-    if not overlap(path, smallest) and map.is_solid(smallest) {
+    if sibling.is_prefix_of(smallest) and not overlap(path, sibling) and map.is_solid(smallest) {
       map.status_of_solid(smallest) == before.status_of_solid(smallest)
     }
   } by {
+    prove not overlap(path, smallest)
     map.loans_above_decide(smallest, :shared)
     map.loans_above_decide(smallest, :exclusive)
     before.loans_above_decide(smallest, :shared)
     before.loans_above_decide(smallest, :exclusive)
   }
+
+  proof if not overlap(path, sibling) { map.smallest_parts_decide_status(before, sibling) }
 }
 
 // A whole that isn't lent can be taken again after any refills, in any order and of any size, that
@@ -101,4 +112,63 @@ pub fn cause_and_holds(
   claim if succeeds and result.0 is some(refusal) { result.1.has(refusal.cause) }
 
   (map.why_not_take(path), map.holds(path))
+}
+
+pub type Call =
+  | change(Change, List<Text>)
+  | declare(Text, Shape)
+  | save
+  | go_back(Int)
+  | join(Int)
+  | discard(Int)
+
+// Going back restores the state that was saved, whatever has happened since, unless that very point
+// was discarded.
+pub fn go_back_after(edit map: PartMap<Text>, calls: [Call]) {
+  claim succeeds and map.has_same_state(old map)
+
+  start = map.save()
+  spec saved = map.point(start)
+  for call in calls {
+    invariant identical(map.point(start), saved)
+
+    {
+      match call {
+        :change(change, path) => change_beside(edit map, change, path, [])
+        :declare(name, shape) => map.declare(name, shape, "")
+        :save => { _ = map.save() }
+        :go_back(number) => map.go_back(number)
+        :join(number) => map.join(number)
+        :discard(number) => if number != start { map.discard(number) }
+      }
+    } catch _ {}
+  }
+
+  map.go_back(start)
+}
+
+// The answer to a question only depends on that state. For `entries`, that's only tested.
+pub proof fn same_state_same_answers(
+  a: PartMap<Text>,
+  b: PartMap<Text>,
+  path: List<Text>,
+  mode: Mode,
+) {
+  require a.has_same_state(b)
+  claim a.has(path) == b.has(path)
+  claim if a.why_not_take(path) returns why { b.why_not_take(path) == why }
+  claim if a.why_not_lend(path, mode) returns why { b.why_not_lend(path, mode) == why }
+  claim if a.holds(path) returns holds { b.holds(path) == holds }
+}
+
+pub proof fn same_state_same_status(a: PartMap<Text>, b: PartMap<Text>, path: List<Text>) {
+  require a.has_same_state(b) and a.paths_fit_in_lists() and a.is_declared(path)
+  claim if a.status(path) returns first and b.status(path) returns second { first == second }
+
+  prove a.paths_fit_in_lists() == b.paths_fit_in_lists()
+    and a.is_declared(path) == b.is_declared(path)
+
+  a.smallest_parts_decide_status(b, path)
+
+  a.has_one_status(path)
 }

@@ -442,6 +442,28 @@ pub proof fn PartMap.smallest_parts_decide(self, whole: [Text]) {
   }
 }
 
+pub proof fn PartMap.smallest_parts_decide_status(self, other: PartMap<Tag>, whole: [Text]) {
+  require @has_same_statuses(other, whole)
+  require every smallest: List<Text> {
+    if whole.is_prefix_of(smallest) { @is_solid(smallest) == other.is_solid(smallest) }
+  }
+
+  claim every status: Status {
+    @has_status(whole, status) == other.has_status(whole, status)
+  }
+
+  prove every status: Status { @is_all(whole, status) == other.is_all(whole, status) }
+}
+
+pub proof fn PartMap.has_one_status(self, whole: List<Text>) {
+  require @is_declared(whole)
+  claim every a: Status, b: Status {
+    if @paths_fit_in_lists() and @has_status(whole, a) and @has_status(whole, b) { a == b }
+  }
+
+  prove @is_solid(extended_to_solid(@values, whole))
+}
+
 // A part is lent exactly when there's a loan on it or an ancestor.
 pub proof fn PartMap.loans_above_decide(self, path: [Text], mode: Mode) {
   claim @is_lent(path, mode)
