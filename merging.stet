@@ -14,7 +14,7 @@ fn merge_take<Tag: Owned + Copy>(ours: Take<Tag>?, theirs: Take<Tag>?) -> Take<T
 }
 
 // Merges two branches' takes of one whole, which has the `declared` parts and a path of `depth`
-// names.
+// names. Only proofs use that `path`, and the map's `past`.
 fn merge_takes<Tag: Owned + Copy>(
   ours: Takes<Tag>,
   theirs: Takes<Tag>,

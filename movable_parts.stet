@@ -165,6 +165,10 @@ pub fn PartMap.remove(edit self, name: Text) fails Refusal<Tag> | Mistake {
     other == name or identical(@values.get(other), (old @values).get(other))
   }
 
+  claim every other: Text {
+    other == name or identical(@declarations.get(other), (old @declarations).get(other))
+  }
+
   claim every other: List<Text> {
     if @is_declared(other) { identical(@taken_by(other), (old self).taken_by(other)) }
   }
@@ -192,7 +196,9 @@ pub fn PartMap.take(edit self, path: [Text], take tag: Tag) fails Refusal<Tag> |
   claim if succeeds {
     every other: List<Text> {
       if path.is_prefix_of(other) {
-        @taken_by(other) is some(hold) and @is_newest(hold.value, path, old tag)
+        @taken_by(other) is some(hold)
+          and @is_newest(hold.value, path, old tag)
+          and not @is_maybe_taken(other)
       } else {
         identical(@taken_by(other), (old self).taken_by(other))
       }

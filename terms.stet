@@ -455,6 +455,20 @@ pub proof fn PartMap.smallest_parts_decide_status(self, other: PartMap<Tag>, who
   prove every status: Status { @is_all(whole, status) == other.is_all(whole, status) }
 }
 
+// When a refusal blames a take, its held part is all taken or all maybe taken, as the refusal says.
+pub proof fn PartMap.held_part_is_alike(self, refusal: Refusal<Tag>) {
+  require @blames_rightly(refusal, refusal.action, refusal.path) and refusal.cause.action is :take
+  claim @is_all(refusal.held, if refusal.is_maybe_taken { :maybe_taken } else { :taken })
+
+  prove every inner: List<Text> {
+    if refusal.held.is_prefix_of(inner) {
+      identical(@taken.cover(inner), @taken.cover(refusal.held))
+    }
+  } by {
+    @taken.covers_inside(refusal.held, inner)
+  }
+}
+
 pub proof fn PartMap.has_one_status(self, whole: List<Text>) {
   require @is_declared(whole)
   claim every a: Status, b: Status {
