@@ -150,7 +150,6 @@ fn PartMap.find_clash(self, other: PartMap<Tag>) -> (Operation<Tag>, Operation<T
   claim if succeeds and result is some((loan, hold)) { @is_clash(other, loan, hold) }
   claim succeeds and (result is none) == other.admits_loans_of(self)
 
-  proof @shapes_decide_paths(other)
   holds = @holds()
   for done, hold in holds {
     invariant every loan in holds[..done] {

@@ -45,7 +45,6 @@ pub fn status_beside(edit map: PartMap<Text>, change: Change, path: [Text], sibl
       map.status_of_solid(smallest) == before.status_of_solid(smallest)
     }
   } by {
-    prove not overlap(path, smallest)
     map.loans_above_decide(smallest, :shared)
     map.loans_above_decide(smallest, :exclusive)
     before.loans_above_decide(smallest, :shared)
@@ -165,10 +164,6 @@ pub proof fn same_state_same_status(a: PartMap<Text>, b: PartMap<Text>, path: Li
   require a.has_same_state(b) and a.paths_fit_in_lists() and a.is_declared(path)
   claim if a.status(path) returns first and b.status(path) returns second { first == second }
 
-  prove a.paths_fit_in_lists() == b.paths_fit_in_lists()
-    and a.is_declared(path) == b.is_declared(path)
-
   a.smallest_parts_decide_status(b, path)
-
   a.has_one_status(path)
 }

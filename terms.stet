@@ -474,8 +474,6 @@ pub proof fn PartMap.has_one_status(self, whole: List<Text>) {
   claim every a: Status, b: Status {
     if @paths_fit_in_lists() and @has_status(whole, a) and @has_status(whole, b) { a == b }
   }
-
-  prove @is_solid(extended_to_solid(@values, whole))
 }
 
 // A part is lent exactly when there's a loan on it or an ancestor.

@@ -194,6 +194,7 @@ proof fn Cursor.unexpanded_part_is_alike(self, name: Text) {
       @map.status_of_solid(inner) == @map.status_of_solid(@path)
     }
   } by {
+    // The same is so in each of the three trees.
     @map.taken.covers_unexpanded_alike(@path, inner)
     @map.exclusive.covers_unexpanded_alike(@path, inner)
     @map.shared.covers_unexpanded_alike(@path, inner)

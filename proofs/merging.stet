@@ -96,8 +96,6 @@ proof fn takes_by_level<Tag: Owned + Copy>(
 
   claim are_takes(takes, declared, path, past)
 
-  prove is_sound_at(takes, declared, path, past, [])
-
   if takes.here.is_empty() {
     prove every name, part in takes.parts {
       declared.get(name) is some(shape) and are_takes(part, shape.parts.value, path + [name], past)

@@ -31,11 +31,10 @@ proof fn PartMap.takes_can_be_merged(self, branch: PartMap<Tag>) {
   require @has_same_shapes(branch) and branch.past.is_prefix_of(@past)
   claim are_sound(branch.taken, @values, [], @past)
 
-  @shapes_decide_paths(branch)
   takes_by_level(branch.taken, @values, [], @past, 1 << 48)
 }
 
-// Whether a loan in this mode on `lent` would be at peace with a map's takes and loans.
+// Whether a loan in this mode on `lent` wouldn't conflict with a map's takes and loans.
 spec fn PartMap.has_room_for(self, lent: [Text], mode: Mode) -> Bool {
   @is_declared(lent) and @taken.is_clear(lent) and every other: List<Text> {
     if overlap(lent, other) {
@@ -121,9 +120,6 @@ proof fn union_of_loans<Tag: Owned + Copy>(
     and are_loans(theirs, path, mode, past)
   claim are_loans(merged, path, mode, past) and has_each_once(merged, ours, theirs)
   claim merged.is_empty() == (ours.is_empty() and theirs.is_empty())
-
-  prove if merged.first() is some(loan) { includes(ours, loan) or includes(theirs, loan) }
-  prove if (ours.first() else theirs.first()) is some(loan) { includes(merged, loan) }
 }
 
 // If two branches can be joined, their merged takes and loans don't get in each other's way.
@@ -149,7 +145,6 @@ proof fn PartMap.merged_holds_are_apart(
   } by {
     @has_room_for_either(other, lent, :exclusive)
     other.has_room_for_either(self, lent, :exclusive)
-    prove @exclusive.at(lent).size <= 1 and other.exclusive.at(lent).size <= 1
     prove if exclusive.at(lent).size > 1 {
       exclusive.at(lent)[0].number == exclusive.at(lent)[1].number
     }
@@ -179,11 +174,11 @@ proof fn PartMap.allows_what_both_did(self, ours: PartMap<Tag>, theirs: PartMap<
     @can_take(path) == (ours.can_take(path) and theirs.can_take(path))
       and @can_share(path) == (ours.can_share(path) and theirs.can_share(path))
   } by {
-    @shapes_decide_paths(theirs)
     prove every mode: Mode {
       @is_unlent(path, mode) == (ours.is_unlent(path, mode) and theirs.is_unlent(path, mode))
     }
 
+    // On each of the three maps, a part is complete exactly when its tree of takes is clear there.
     if @is_declared(path) {
       @clear_is_complete(path)
       ours.clear_is_complete(path)
