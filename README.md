@@ -27,7 +27,7 @@ fn main() {
 }
 ```
 
-demo/main.stet is a longer example: a checker for a tiny language, whose tags are line numbers.
+demo/main.stet is a longer example: a checker for a tiny language with branches, loops and local variables, whose tags are line numbers.
 
 ## Calls
 A path is a list of names: that of a value, and then one for each level of its parts. A name may be any text. Two paths *overlap* if they're the same, or one is an ancestor of the other.
@@ -40,57 +40,103 @@ A path is a list of names: that of a value, and then one for each level of its p
 | `lend(path, :exclusive, tag)` | Lends a part, and returns the loan's number. | The same as `take` |
 | `lend(path, :shared, tag)` | Lends a part that others may share, and returns the loan's number. | Anything in it that's missing, or an overlapping exclusive loan |
 | `return_loan(path)`, `return_loan(path, number)` | Ends the newest loan on exactly that path, or the one with that number, and returns it. | A loan of an ancestor or a descendant, if the path has none of its own. With a number, only by that loan |
+| `remove(name)` | Ends a value, whether its parts are present or missing. The name can then be declared afresh, and is listed last. | A loan in it |
 
 A call that fails changes nothing. It fails with one of these, and both print as a sentence:
-- A `Refusal`, if an earlier operation is in the way. Its `cause` has that operation's `number`, `action`, `path` and `tag`, and `held` is a part that the cause still holds.
+- A `Refusal`, if an earlier operation is in the way. Its `cause` has that operation's `number`, `action`, `path` and `tag`, and `held` is a part that the cause still holds. If the cause is a take, `held` is all maybe taken if `is_maybe_taken` is true, and otherwise all taken.
 - A `Mistake`, if nothing is to blame: `unknown_path`, `nothing_missing` from a refill, or `nothing_lent` or `unknown_loan` from a return.
 
 | Question | Answer |
 |-|-|
 | `why_not_take(path)`, `why_not_lend(path, mode)` | The refusal that the call would get, or none. A whole is intact if `why_not_take` returns none. |
-| `status(path)` | `:present`, `:taken` or `:lent(mode)` if all of its parts agree, and otherwise `:mixed`. |
+| `status(path)` | `:present`, `:taken`, `:maybe_taken` or `:lent(mode)` if all of its parts agree, and otherwise `:mixed`. |
 | `entries(path)`, `entries()` | Paths and their statuses, for one part or every value. A whole is one entry if its parts agree, and is expanded if they differ. |
 | `holds(path)`, `holds()` | Every take and loan that still holds some of it, oldest first. |
 | `has(path)` | Whether the path was declared. |
 
-To follow two branches of a program, copy the map. There's no call that merges two maps, or that removes a value.
+## Branches and loops
+| Call | What it does |
+|-|-|
+| `save()` | Remembers the map's values, takes and loans as a point, and returns its number. Points count from 1, and no number is reused. |
+| `go_back(point)` | Makes the values, takes and loans what they were there. Every point stays usable, and operation numbers go on counting. |
+| `join(point)` | Makes the map stand for having come by either its present state or that point. Returns whether any smallest part's status now differs from its status at the point. |
+| `discard(point)` | Frees a point. Naming a discarded or unknown point is the mistake `unknown_point`. |
+
+```stet
+// An if with an else.
+start = parts.save()
+check_first_branch(edit parts)
+first_branch = parts.save()
+parts.go_back(start)
+check_second_branch(edit parts)
+parts.join(first_branch)
+parts.discard(start)
+parts.discard(first_branch)
+
+// A loop.
+var has_changed = true
+while has_changed {
+  round = parts.save()
+  check_body(edit parts)
+  has_changed = parts.join(round)
+  parts.discard(round)
+}
+```
+
+After a join:
+- A smallest part that's taken on both branches is taken. If it's missing on just one, or maybe taken on either, it's *maybe taken*. That counts as missing, and a refusal that blames it ends with ", on some branches".
+- A smallest part that's missing on both is held by the older take. A take that so loses parts, or whose parts differ in status, is treated like one that's partly refilled.
+- A loan that's out on either branch is out, once, with its own number, mode and age.
+
+A join that fails changes nothing. Its `JoinFailure` prints as a sentence, and is one of these:
+- `one_branch_only(declaration)`, with the oldest declaration that one branch lacks. So remove a branch's local variables first. A name that's been declared again is a different value.
+- Otherwise `clash(older, newer)`, if a loan on one branch overlaps a missing part or a different loan on the other, unless both loans are shared.
 
 ## Costs
-A map stores only its declarations and what's taken or lent now. Shapes are shared, so one with 2^100 parts costs no more than its description. A change or a `why_not` question follows one path, and takes about a microsecond in a value with 200,000 parts. `status`, `entries` and `holds` visit what's expanded. These cost more:
+A map stores only its declarations and what's taken or lent now, and a copy of those for each point. Shapes are shared, so one with 2^100 parts costs no more than its description. A take, a refill, a loan, a return or a `why_not` question follows one path, and takes about a microsecond in a value with 200,000 parts. `status`, `entries` and `holds` visit what's expanded. These cost more:
 - The first refill inside a taken whole also visits the siblings along its path, which takes about 15 ms if there are 200,000.
 - A return by number moves the newer loans of that same path along a list, so returning 200,000 loans of one part, oldest first, takes about 4 s. If the path has no loans, it visits what `holds` would.
 - Comparing shapes with `==` visits every part, however much they share, and ignores the order of parts.
 
-The calls recurse once for each level of a shape. In a native program 100,000 levels work, and 200,000 run out of stack, which is a panic. A browser's stack is far smaller.
+`save`, `go_back`, `discard`, `join` and `remove` take time in step with the number of values and what's expanded, and never with a shape's full size. A join also follows the path of each hold. If it splits a take, it visits the siblings along the way, as a refill does.
+
+The calls recurse once for each level of a shape. In a native program 100,000 levels work, and 200,000 run out of stack, which is a panic. A join can run out at 150,000. A browser's stack is far smaller.
 
 ## What's proved
-- `take` succeeds exactly when the path is declared, nothing in it is missing, and no loan overlaps it. `declare`, `lend`, `refill` and `return_loan` likewise succeed exactly when the rules above say so, and the `why_not` questions give the very refusal that `take` or `lend` would.
+- `take` succeeds exactly when the path is declared, nothing in it is missing, and no loan overlaps it. `declare`, `lend`, `refill`, `return_loan`, `remove`, `go_back`, `discard` and `join` likewise succeed exactly when the rules above say so, and the `why_not` questions give the very refusal that `take` or `lend` would.
 - An exclusive loan never overlaps another loan, and nothing is both lent and missing.
-- Taking, refilling, lending or returning a part never changes the status of a part beside it, or whether that can be taken or lent.
+- Taking, refilling, lending or returning a part never changes the status of a part beside it, or whether that can be taken or lent. Nor does removing another value.
 - A whole that isn't lent can be taken once all of its smallest missing parts have been refilled, in any order and any grouping.
 - A call that fails changes nothing, and reports the right `Mistake` if it isn't refused. A return that isn't refused reports `nothing_lent` if no loan overlaps the part, and otherwise `unknown_loan` for a wrong number.
-- A refusal's cause is an earlier operation, just as it was made, on an overlapping path. It's still in force, and conflicts with the request. Its `held` is the cause's own path, unless some of that has been refilled.
+- A refusal's cause is an earlier operation, just as it was made, on an overlapping path. It's still in force, and conflicts with the request. Its `held` is the cause's own path, unless the cause is a take that the map has split into parts. A take's `held` is all taken or all maybe taken, as `is_maybe_taken` says.
 - A refusal names an exclusive loan before a shared one, and a loan before a take. Within one kind it names what holds the outermost ancestor, and the oldest loan of a path. But a return by number names the loan with that number.
 - A refused return never blames a take, and the same call succeeds on the path of its cause.
 - No two operations ever have the same number. A return by number ends the loan that was given that number, and no other.
-- `status` is the status that all of a whole's smallest parts share, and is `:mixed` exactly when they differ. It's `:present` exactly when `take` would succeed. A shared loan would succeed if it's `:present` or `:lent(:shared)`, and be refused if it's `:taken` or `:lent(:exclusive)`.
+- `status` is the status that all of a whole's smallest parts share, and is `:mixed` exactly when they differ. It's `:present` exactly when `take` would succeed. A shared loan would succeed if it's `:present` or `:lent(:shared)`, and be refused if it's `:taken`, `:maybe_taken` or `:lent(:exclusive)`.
 - `entries` has each smallest part in exactly one entry, with the right status, in the order of declaration. A whole is shown in parts exactly when they differ.
 - `holds` has exactly the takes and loans that still hold some of a part, each once, oldest first. It's empty exactly when `take` would succeed.
+- After a join, a part can be taken or lent exactly when it could on both branches. Each missing smallest part has the status and the take that the rules above give it, no other part is missing, and the loans are those of either branch, each once.
+- A join answers true exactly when a smallest part's status differs from the point's. One that fails gives the oldest declaration that a branch lacks, or if there's none, two operations that do clash, older first.
+- Going back restores the very values, takes and loans that were saved, whatever calls came between, unless that point was discarded. So `has`, `status`, `holds` and the `why_not` questions give the answers that they gave then. No call changes a point, and no two points have the same number.
+- A removal ends just that value, and keeps the others in order. Saving, going back, discarding, joining and removing never use an operation's number.
 - A shape has the parts that it was given, in order, and is refused exactly when a name is repeated. The name that it reports is such a one.
 - The map's storage never keeps a branch that has no take or loan in it.
 
 Where the proofs stop:
 - They're about calls that return or fail, so they don't rule out a panic (see below), and they say nothing about time or memory.
-- They're for the tags that this project uses each call with. That's Int for every call, and Text and the demo's record for some. The laws in proved.stet, such as those about siblings, refilling a whole and repeating a refused return, are for Text alone.
-- Those about refilling a whole, and about the statuses that `status` and `entries` give, suppose that no shape is more than 2^48 levels deep. No memory could hold one that is.
+- They're for the tags that this project uses each call with. That's Int for every call, and Text and the demo's record for some. The laws in proved.stet, such as those about siblings, refilling a whole, repeating a refused return and the answers after going back, are for Text alone.
+- Those about refilling a whole, the statuses that `status` and `entries` give, and a join's answer suppose that no shape is more than 2^48 levels deep. No memory could hold one that is.
 
 ## What's checked at run time
-- That the count of operations fits in an Int, and that the stack is deep enough (see Costs).
-- That `status` never meets a hold below a part that has no parts. Only a bug in the package could cause that panic.
+- That the counts of operations and of points fit in an Int, and that the stack is deep enough (see Costs).
+- That `status` never meets a hold below a part that has no parts. Nor does a join meet one on an undeclared part. Only a bug in the package could cause those panics.
 
 ## What's only tested
 - The wording of messages, and that different paths print differently.
+- That a join only leaves a take split if it has lost parts or its parts differ in status.
+- That `entries` gives the very same list after going back.
+- The demo's checker.
 - Very wide, very deep and very many values (test/large.stet).
-- That calls stay quick on a very deep value, and that finding a loan does among very many (test/growth.stet).
+- That calls stay quick on a very deep value, that finding a loan does among very many, and that a join doesn't visit parts that aren't expanded (test/growth.stet).
 
-Besides the proofs, the map's calls are compared with a plain model, on generated shapes and steps and on every run of four steps on a small value (tests/model.tests).
+Besides the proofs, the map's calls are compared with a plain model, on generated shapes and steps, on every run of four steps on a small value, and on every join of two branches of two steps (tests/model.tests).
