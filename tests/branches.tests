@@ -175,6 +175,22 @@ test "an older take stays whole if the other branch took each of its parts" {
   expect why_not(parts, "car") == "can't take car: car was taken (L2)" and holders(parts) == [2]
 }
 
+test "two takes of one whole can each hold some of it after a join" {
+  var parts = garage()
+  start = parts.save()
+  parts.take(at("car"), "L2")
+  parts.refill(at("car.engine"))
+  first_branch = parts.save()
+  parts.go_back(start)
+  parts.take(at("car"), "L3")
+  parts.join(first_branch)
+  by_engine = "car was taken (L3), and car.engine is still missing, on some branches"
+  by_radio = "car was taken (L2), and car.radio is still missing"
+  expect why_not(parts, "car.engine") == "can't take car.engine: {by_engine}"
+  expect why_not(parts, "car.radio") == "can't take car.radio: {by_radio}"
+  expect [by_engine, by_radio].any(reason => why_not(parts, "car") == "can't take car: {reason}")
+}
+
 test "a loop is done when a join changes no status" {
   var parts = garage()
   expect parts.save() == 1

@@ -62,6 +62,9 @@ fn Model.causes(self, action: Action, path: [Text]) -> List<Operation<Int>> {
   rivals = blockers.filter(held => held.action == kind)
   above = rivals.filter(held => is_within(path, held.path) and @holds_all_of(held, path))
   if above.min_by(held => (held.path.size, held.number)) is some(outermost) { return [outermost] }
+
+  // A join can leave two takes of one path, which rank by the different parts that they hold.
+  if kind is :take { return rivals }
   rivals.filter(held => rivals.all(other => other.path != held.path or other.number >= held.number))
 }
 
@@ -462,4 +465,24 @@ test "it agrees with the model on every join of two branches of two steps" {
       }
     }
   }
+}
+
+test "it agrees with the model when the newer of two takes of one whole is blamed" {
+  follow(
+    [0, 0, 0],
+    [
+      :save,
+      :change(:take, 0),
+      :change(:refill, 26),
+      :save,
+      :go_back(2),
+      :change(:take, 0),
+      :join(1),
+      :save,
+      :change(:refill, 221),
+      :save,
+      :go_back(2),
+      :join(1),
+    ],
+  )
 }
