@@ -1,11 +1,11 @@
 # Notes
 
 ## Open questions about the spec
-- **Is a take whole again if a join gives it back all of its parts, with one status?** We say yes. If I take car, refill its engine on one branch and its radio on the other, the join leaves all of car maybe taken, and a refusal says "car was taken (L2), on some branches". Otherwise it would go on naming just one part as "still missing".
-- **Should a failed join say that the take in its way is only maybe taken?** We say no, since the ticket gives that ending to refusals, and has a join give just the two operations.
+- **May I upgrade a loan while another loan overlaps it?** We say no. The ticket names no such refusal, but the upgrade would break rule 2, and it may not end the other loan. So it's refused, as in "can't upgrade car.radio: car was lent (L3)", until the others are returned.
+- **What does a join make of a loan that's upgraded on one branch and still shared on the other?** We say that it's out once, and exclusive, since a shared one would break rule 9. Like any exclusive loan, it stops the join if the other branch has a different loan or a missing part that overlaps it.
 
 ## Rules that must always hold
-These hold whatever I save, go back to, join or remove. A part that's maybe taken counts as missing.
+These hold whatever I upgrade, save, go back to, join or remove. A part that's maybe taken counts as missing.
 1. I can take a whole only when all its parts are present and none is lent.
 2. An exclusive loan never overlaps another loan, and nothing is ever both lent and missing.
 3. What happens to one part never blocks or changes its siblings.
@@ -16,9 +16,12 @@ These hold whatever I save, go back to, join or remove. A part that's maybe take
 8. No two of a map's operations have the same number, so a return by number never ends someone else's loan.
 9. After a join, I can take or lend a part exactly when I could on both branches.
 10. After going back, every question has the answer that it had at that point, whatever has happened since.
+11. An upgrade never changes which loans are out, and I can still return each by the number that I was given.
+12. An upgrade that fails changes nothing.
 
 ## Other rules
 - A refused return by number names that loan. Otherwise, if several operations are in the way, a refusal names an exclusive loan before a shared one, and a loan before a take. Within one kind it prefers the outermost ancestor, and the oldest loan of a path. Among descendants it may name any, but the same calls always give the same answer.
+- An upgrade that other loans are in the way of names one of them, in that same order, and never the loan that was to be upgraded.
 - A take that's been partly refilled counts as an ancestor only of a part that it holds all of. So if I take car, refill its engine and take the engine again, a take of car may blame either take. The same goes for a take that lost parts in a join, or whose parts differ in status.
 - If several pairs of operations stop a join, it may give any, but the same calls always give the same pair.
 - Only declarations, takes and loans that succeed are numbered, since nothing else can cause a refusal. Points count from 1, apart from operations. No number of either kind is used again, even after going back.
