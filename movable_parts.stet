@@ -329,14 +329,21 @@ pub fn PartMap.return_loan(edit self, path: [Text], number: Int? = none) -> igno
     }
   }
 
-  edit holds = if @exclusive.on(path).is_empty() { @shared } else { @exclusive }
-  loans = holds.on(path)
+  (found_mode, index) = @find_loan(path, number)
+  edit holds = if found_mode is :shared { @shared } else { @exclusive }
+  holds.remove(path, index).into_owned()
+}
+
+// Returns the mode of the loan that a path and a number name, and its place among that path's
+// loans.
+fn PartMap.find_loan(self, path: [Text], number: Int?) -> (Mode, Size)
+    fails Refusal<Tag> | Mistake {
+  mode = if @exclusive.on(path).is_empty() { Mode.shared } else { Mode.exclusive }
+  loans = if mode is :shared { @shared.on(path) } else { @exclusive.on(path) }
 
   // A path's loans are in order of number.
   last = loans.partition_point(loan => loan.number <= (number else loan.number)) - 1
-  if last >= 0 and (number is none or number == loans[last].number) {
-    return holds.remove(path, last).into_owned()
-  }
+  if last >= 0 and (number is none or number == loans[last].number) { return (mode, last) }
 
   if not loans.is_empty() and number is some(wanted) { fail Mistake.unknown_loan(path, wanted) }
   refusal = @refusal(:return_loan, path) else fail Mistake.nothing_lent(path)
