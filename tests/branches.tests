@@ -1,35 +1,7 @@
 // Follows branches, loops and scopes, as a checker would.
 
-import movable_parts { Mistake, Operation, PartMap, Refusal, Shape, path_text }
-
-fn car() -> Shape {
-  Shape.nested([("engine", Shape.of(["piston", "valve"])), ("radio", Shape.solid())])
-}
-
-fn garage() -> PartMap<Text> {
-  var parts = PartMap<Text>.new()
-  parts.declare("car", car(), "L1")
-  parts
-}
-
-fn at(dotted: Str) -> List<Text> { dotted.split('.').map(name => Text(name)) }
-
-// Returns the message that a call fails with.
-fn outcome<R, E: Shown>(call: fn() -> R fails E) -> Text {
-  _ = call() catch e { return "{e}" }
-  "ok"
-}
-
-fn listing(parts: PartMap<Text>) -> Text {
-  parts.entries().map(entry => "{path_text(entry.path)} {entry.status}").join(", ")
-}
-
-fn why_not(parts: PartMap<Text>, dotted: Str) -> Text {
-  refusal = parts.why_not_take(at(dotted)) else return "ok"
-  "{refusal}"
-}
-
-fn holders(parts: PartMap<Text>) -> List<Int> { parts.holds().map(hold => hold.number) }
+import movable_parts { Mistake, Operation, PartMap, Refusal, Shape }
+import ./helpers { at, car, garage, holders, listing, outcome, why_not }
 
 test "going back restores values, takes and loans, and a later point stays usable" {
   var parts = garage()
