@@ -329,14 +329,39 @@ pub fn PartMap.return_loan(edit self, path: [Text], number: Int? = none) -> igno
     }
   }
 
-  (found_mode, index) = @find_loan(path, number)
+  (found_mode, index) = @find_loan(:return_loan, path, number)
   edit holds = if found_mode is :shared { @shared } else { @exclusive }
   holds.remove(path, index).into_owned()
 }
 
-// Returns the mode of the loan that a path and a number name, and its place among that path's
-// loans.
-fn PartMap.find_loan(self, path: [Text], number: Int?) -> (Mode, Size)
+// Makes a shared loan exclusive, with the same number and tag, and leaves an exclusive one as it
+// is. It names its loan as `return_loan` does. It's also refused if another loan overlaps that one.
+pub fn PartMap.upgrade(edit self, path: [Text], number: Int? = none) fails Refusal<Tag> | Mistake {
+  (found_mode, index) = @find_loan(:upgrade, path, number)
+  if found_mode is :exclusive { return }
+  if @find_other_sharer(path, index) is some(cause) {
+    fail Refusal { action: :upgrade, path, cause, held: cause.path }
+  }
+
+  loan = @shared.remove(path, index).into_owned()
+  @exclusive.add(path, Frozen.of(Operation { ..loan, action: :lend(:exclusive) }))
+}
+
+// Returns another loan that overlaps one of a path's shared loans, by the usual order of causes.
+fn PartMap.find_other_sharer(self, path: [Text], index: Size) -> Operation<Tag>? {
+  outermost = try @shared.find_overlap(path)
+  if outermost != path { return @shared.on(outermost)[0].value }
+
+  oldest_other = if index == 0 { 1 } else { 0 }
+  if @shared.on(path).get(oldest_other) is some(loan) { return loan.value }
+
+  inner = try @shared.find_below(path)
+  @shared.on(copy path + inner)[0].value
+}
+
+// Finds the loan that a return or an upgrade names. Returns its mode, and its place among that
+// path's loans.
+fn PartMap.find_loan(self, action: Action, path: [Text], number: Int?) -> (Mode, Size)
     fails Refusal<Tag> | Mistake {
   mode = if @exclusive.on(path).is_empty() { Mode.shared } else { Mode.exclusive }
   loans = if mode is :shared { @shared.on(path) } else { @exclusive.on(path) }
@@ -345,14 +370,26 @@ fn PartMap.find_loan(self, path: [Text], number: Int?) -> (Mode, Size)
   last = loans.partition_point(loan => loan.number <= (number else loan.number)) - 1
   if last >= 0 and (number is none or number == loans[last].number) { return (mode, last) }
 
-  if not loans.is_empty() and number is some(wanted) { fail Mistake.unknown_loan(path, wanted) }
-  refusal = @refusal(:return_loan, path) else fail Mistake.nothing_lent(path)
+  if not loans.is_empty() and number is some(wanted) { fail unknown_loan(action, path, wanted) }
+  refusal = @refusal(action, path) else fail nothing_lent(action, path)
   wanted = number else fail refusal
   holders = @holds(path)
   cause = holders.first_where(held => held.number == wanted and held.action is :lend(_))
-    else fail Mistake.unknown_loan(path, wanted)
+    else fail unknown_loan(action, path, wanted)
 
-  fail Refusal { action: :return_loan, path, cause, held: cause.path }
+  fail Refusal { action, path, cause, held: cause.path }
+}
+
+fn nothing_lent(action: Action, path: [Text]) -> Mistake {
+  if action is :upgrade { :nothing_to_upgrade(path) } else { :nothing_lent(path) }
+}
+
+fn unknown_loan(action: Action, path: [Text], number: Int) -> Mistake {
+  if action is :upgrade {
+    :unknown_loan_to_upgrade(path, number)
+  } else {
+    :unknown_loan(path, number)
+  }
 }
 
 // Returns the refusal that `take` would fail with, or none if it would succeed.
@@ -387,7 +424,7 @@ fn PartMap.check(self, action: Action, path: [Text]) fails Refusal<Tag> | Mistak
 }
 
 // An exclusive loan is in the way of everything, a shared one of everything but another, and a take
-// of everything but a refill, a return or a removal.
+// of everything but a refill, a return, a removal or an upgrade.
 fn PartMap.refusal(self, action: Action, path: [Text]) -> Refusal<Tag>? fails Mistake {
   claim succeeds == @is_declared(path)
   claim if fails Mistake(mistake) { mistake == :unknown_path(path) }
@@ -396,7 +433,7 @@ fn PartMap.refusal(self, action: Action, path: [Text]) -> Refusal<Tag>? fails Mi
     (result is none)
       == (@is_unlent(path, :exclusive)
         and (action == :lend(:shared) or @is_unlent(path, :shared))
-        and (action is :refill | :return_loan | :remove or @is_complete(path)))
+        and (action is :refill | :return_loan | :remove | :upgrade or @is_complete(path)))
   }
 
   claim if succeeds and result is none and action is :take { @taken.is_clear(path) }
@@ -407,7 +444,7 @@ fn PartMap.refusal(self, action: Action, path: [Text]) -> Refusal<Tag>? fails Mi
     return refusal
   }
 
-  if action is :refill | :return_loan | :remove { return none }
+  if action is :refill | :return_loan | :remove | :upgrade { return none }
   held = try @taken.find_overlap(path)
   hold = @taken.on(held)[0]
   Refusal { action, path, cause: hold.operation.value, held, is_maybe_taken: hold.is_maybe }

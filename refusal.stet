@@ -5,10 +5,11 @@ part of movable_parts
 // Shared loans may overlap each other, and an exclusive one overlaps no other.
 pub type Mode = shared | exclusive
 
-pub type Action = declare | take | refill | lend(Mode) | return_loan | remove
+pub type Action = declare | take | refill | lend(Mode) | return_loan | remove | upgrade
 
 // Something that was done to a map. A map numbers these from 1, in order. The tag is whatever the
-// caller gave, such as a place in a source file or the name of a user.
+// caller gave, such as a place in a source file or the name of a user. A loan that's been upgraded
+// is shown as if it had been made exclusive.
 pub data Operation<Tag: Owned + Copy> { number: Int, action: Action, path: List<Text>, tag: Tag }
 
 // Says that `action` can't be done to `path`, because an earlier operation is in the way.
@@ -38,6 +39,9 @@ pub type Mistake =
   | nothing_lent(List<Text>)
   | unknown_loan(List<Text>, Int)
   | unknown_point(Int)
+  // An upgrade gives these two where a return would give `nothing_lent` and `unknown_loan`.
+  | nothing_to_upgrade(List<Text>)
+  | unknown_loan_to_upgrade(List<Text>, Int)
 
 Refusal<Tag: Owned + Copy + Shown> is Shown {
   fn text(self) -> Text {
@@ -66,6 +70,7 @@ Operation<Tag: Owned + Copy + Shown> is Shown {
       :lend(:exclusive) => "lent exclusively"
       :return_loan => "returned"
       :remove => "removed"
+      :upgrade => "upgraded"
     }
 
     "{path_text(@path)} was {done} ({@tag})"
@@ -81,6 +86,9 @@ Mistake is Shown {
       :nothing_lent(path) => "can't return {path_text(path)}: nothing in it is lent"
       :unknown_loan(path, number) => "can't return {path_text(path)}: it has no loan {number}"
       :unknown_point(number) => "there's no saved point {number}"
+      :nothing_to_upgrade(path) => "can't upgrade {path_text(path)}: nothing in it is lent"
+      :unknown_loan_to_upgrade(path, number) =>
+        "can't upgrade {path_text(path)}: it has no loan {number}"
     }
   }
 }
@@ -94,6 +102,7 @@ fn request_text(action: Action, path: [Text]) -> Text {
     :lend(:exclusive) => "lend {path_text(path)} exclusively"
     :return_loan => "return {path_text(path)}"
     :remove => "remove {path_text(path)}"
+    :upgrade => "upgrade {path_text(path)}"
   }
 }
 

@@ -186,12 +186,12 @@ pub spec fn PartMap.blames_rightly(
   is_in_the_way = match cause.action {
     :declare =>
       action is :declare and identical(@declarations.get(refusal.held.first() else ""), some(cause))
-    :take => action is not :refill | :return_loan | :remove
+    :take => action is not :refill | :return_loan | :remove | :upgrade
       and @taken_by(refusal.held) is some(hold)
       and identical(hold.value, cause)
     :lend(mode) => (mode is :exclusive or action != :lend(:shared))
       and any loan in @loans_on(refusal.held, mode) { identical(loan.value, cause) }
-    :refill | :return_loan | :remove => false
+    :refill | :return_loan | :remove | :upgrade => false
   }
 
   is_split = cause.action is :take and @taken_by(cause.path) is none
@@ -222,7 +222,7 @@ pub spec fn PartMap.has_first_cause(self, refusal: Refusal<Tag>) -> Bool {
     :take => @is_unlent(path, :exclusive)
       and (refusal.action == :lend(:shared) or @is_unlent(path, :shared))
       and if @taken_by(path) is some(hold) { identical(hold.value, refusal.cause) }
-    :declare | :refill | :return_loan | :remove => true
+    :declare | :refill | :return_loan | :remove | :upgrade => true
   }
 }
 

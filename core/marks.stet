@@ -114,6 +114,17 @@ fn Marks.find_overlap_reversed(self, path: [Text]) -> List<Text>? {
   names
 }
 
+// Returns the way from a path down to one of its descendants that's marked, if there is any.
+pub fn Marks.find_below(self, path: [Text]) -> List<Text>? {
+  claim terminates
+
+  if not path.is_empty() { return (try @parts.get(path[0])).find_below(path[1..]) }
+  if @parts.is_empty() { return none }
+  var names = try @parts.value_at(0).find_overlap([])
+  names.insert(0, @parts.key_at(0))
+  names
+}
+
 // Adds every mark that's on this path, an ancestor or a descendant to a list.
 pub fn Marks.collect_overlaps(self, path: [Text], edit found: List<Mark>) {
   spec first = old found.size
