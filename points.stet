@@ -114,7 +114,10 @@ fn PartMap.merge_holds(self, other: PartMap<Tag>) -> (Takes<Tag>, Loans<Tag>, Lo
 
   taken = merge_takes(@taken, other.taken, @values, 0, proof_only([]), @past)
   exclusive = merge_loans(@exclusive, other.exclusive)
-  shared = merge_loans(@shared, other.shared)
+  var shared = merge_loans(@shared, other.shared)
+
+  // A loan that's been upgraded on just one branch is now in both trees, and stays exclusive.
+  shared.subtract(exclusive)
   proof {
     @shapes_decide_paths(other)
     @merged_loans_are_loans(other, exclusive, :exclusive)
@@ -161,7 +164,8 @@ fn PartMap.find_clash(self, other: PartMap<Tag>) -> (Operation<Tag>, Operation<T
     :lend(mode) = hold.action else continue
     refusal = other.why_not_lend(hold.path, mode) else continue
 
-    // An exclusive loan that's out on both branches is all that's in its own way.
+    // A loan that's out on both branches doesn't clash with itself, whatever its modes. If others
+    // share its part there, they're found when that branch's loans are tried on this one.
     if refusal.cause.number != hold.number { return (hold, refusal.cause) }
   }
 

@@ -203,6 +203,18 @@ pub fn Marks.remove(edit self, path: [Text], index: Size) -> Mark {
   mark
 }
 
+// Removes the marks from each path that another tree marks too.
+pub fn Marks.subtract(edit self, other: Marks<Mark>) {
+  claim terminates
+
+  if other.is_marked() { @here.clear() }
+  for name, theirs in other.parts {
+    edit part = @parts.get(name) else continue
+    part.subtract(theirs)
+    if part.is_empty() { @parts.swap_remove(name) }
+  }
+}
+
 // Unmarks the part at a path and all that's in it. A mark on an ancestor moves down to that
 // ancestor's other parts. `declared` is the parts of this whole, and has to include the path.
 pub fn Marks.clear(edit self, path: [Text], declared: Parts) {

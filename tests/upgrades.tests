@@ -102,3 +102,36 @@ test "an upgrade with no number means the path's newest loan" {
   expect outcome(() => parts.upgrade(at("car.radio")))
     == "can't upgrade car.radio: car.radio was lent (L2)"
 }
+
+test "a loan that's upgraded on one branch is exclusive after a join, and out once" {
+  var parts = garage()
+  parts.lend(at("car.engine.valve"), :shared, "L2")
+  parts.lend(at("car.radio"), :shared, "L3")
+  shared = parts.save()
+  parts.upgrade(at("car.engine.valve"))
+  upgraded = parts.save()
+
+  (ours, theirs) = each((shared, upgraded), (upgraded, shared), (upgraded, upgraded))
+  parts.go_back(ours)
+  expect parts.join(theirs) == (theirs == shared)
+  expect parts.holds(at("car.engine")) == [exclusive_loan(2, "car.engine.valve")]
+  expect parts.return_loan(at("car.engine.valve"), 2) == exclusive_loan(2, "car.engine.valve")
+  expect listing(parts) == "car.engine present, car.radio lent(shared)"
+}
+
+test "an upgraded loan clashes with one that shares its part on the other branch" {
+  var parts = garage()
+  parts.lend(at("car.engine"), :shared, "L2")
+  start = parts.save()
+  parts.upgrade(at("car.engine"))
+  upgraded = parts.save()
+  parts.go_back(start)
+  other = each("car", "car.engine", "car.engine.valve")
+  parts.lend(at(other), :shared, "L3")
+  shared = parts.save()
+
+  (ours, theirs) = each((shared, upgraded), (upgraded, shared))
+  parts.go_back(ours)
+  expect outcome(() => parts.join(theirs))
+    == "can't join: car.engine was lent exclusively (L2), but {other} was lent (L3)"
+}
