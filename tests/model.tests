@@ -3,6 +3,7 @@
 import movable_parts {
   Action, Entry, JoinFailure, Mistake, Mode, Operation, PartMap, Refusal, Shape, Status,
 }
+import ./helpers { outcome }
 
 type Route = List<Text>
 
@@ -49,7 +50,7 @@ fn Model.holds_all_of(self, operation: Operation<Int>, path: [Text]) -> Bool {
 fn Model.blockers(self, action: Action, path: [Text]) -> List<Operation<Int>> {
   @holding(path).filter(earlier => match action {
     :lend(:shared) => earlier.action != :lend(:shared)
-    :refill | :return_loan | :remove => earlier.action != :take
+    :refill | :return_loan | :remove | :upgrade => earlier.action != :take
     else => true
   })
 }
@@ -97,7 +98,8 @@ fn Model.join_failures(self, other: Model) -> List<JoinFailure<Int>> {
   for leaf in @leaves([]) {
     for a in @holding(leaf) {
       for b in other.holding(leaf) {
-        if a == b or (a.action == b.action and a.action is :take | :lend(:shared)) { continue }
+        if a.number == b.number { continue }
+        if a.action == b.action and a.action is :take | :lend(:shared) { continue }
         failures.push(if a.number < b.number { :clash(a, b) } else { :clash(b, a) })
       }
     }
@@ -116,7 +118,9 @@ fn Model.joined(self, other: Model) -> Model {
     }
 
     for operation in holders {
-      holds.get_or_insert(operation.number, Hold { operation, leaves: [] }).leaves.push_unique(leaf)
+      edit hold = holds.get_or_insert(operation.number, Hold { operation, leaves: [] })
+      hold.leaves.push_unique(leaf)
+      if operation.action == :lend(:exclusive) { hold.operation = operation }
     }
   }
 
@@ -163,8 +167,17 @@ fn start(parents: [u8]) -> (PartMap<Int>, Model) {
   (parts, model)
 }
 
-// `return_number` may name any operation so far, or none of them.
-type Step = take | refill | lend(Mode) | return_newest | return_oldest | return_number(u8)
+// `return_number` and `upgrade_number` may name any operation so far, or none of them.
+type Step =
+  | take
+  | refill
+  | lend(Mode)
+  | return_newest
+  | return_oldest
+  | return_number(u8)
+  | upgrade_newest
+  | upgrade_oldest
+  | upgrade_number(u8)
 
 fn expect_right_refusal(refusal: Refusal<Int>, model: Model, action: Action, path: [Text]) {
   expect refusal.action == action and refusal.path == path
@@ -220,10 +233,18 @@ fn run(edit parts: PartMap<Int>, edit model: Model, step: Step, path: [Text], ta
       parts.refill(path)
       model.refill(path)
     }
-    :return_newest => run_return(edit parts, edit model, path, none)
-    :return_oldest => run_return(edit parts, edit model, path, model.loans(path).first()?.number)
-    :return_number(pick) =>
-      run_return(edit parts, edit model, path, Int(pick) % (model.last_number + 2))
+    :return_newest | :return_oldest | :return_number(_) =>
+      run_return(edit parts, edit model, path, model.pick_loan(step, path))
+    :upgrade_newest | :upgrade_oldest | :upgrade_number(_) =>
+      run_upgrade(edit parts, edit model, path, model.pick_loan(step, path))
+  }
+}
+
+fn Model.pick_loan(self, step: Step, path: [Text]) -> Int? {
+  match step {
+    :return_oldest | :upgrade_oldest => @loans(path).first()?.number
+    :return_number(pick) | :upgrade_number(pick) => Int(pick) % (@last_number + 2)
+    else => none
   }
 }
 
@@ -246,6 +267,25 @@ fn run_return(edit parts: PartMap<Int>, edit model: Model, path: [Text], number:
     expect_refusal(edit parts, model, :return_loan, path, (edit map) => {
       map.return_loan(path, number)
     })
+  }
+}
+
+fn run_upgrade(edit parts: PartMap<Int>, edit model: Model, path: [Text], number: Int?) {
+  loans = model.loans(path)
+  loan = loans.last_where(held => number is none or number == held.number) else {
+    expect outcome(() => parts.upgrade(path, number))
+      == outcome(() => parts.return_loan(path, number)).replace("return", "upgrade")
+    return
+  }
+
+  others = Model { ..model, holds: model.holds.filter(hold => hold.operation != loan) }
+  if others.holding(path).is_empty() {
+    parts.upgrade(path, number)
+    for edit hold in model.holds {
+      if hold.operation == loan { hold.operation.action = :lend(:exclusive) }
+    }
+  } else {
+    expect_refusal(edit parts, others, :upgrade, path, (edit map) => map.upgrade(path, number))
   }
 }
 
@@ -291,6 +331,8 @@ fn explore(parts: PartMap<Int>, model: Model, steps_left: Int) {
       :return_newest,
       :return_oldest,
       :return_number(1),  // That's the declaration, so it's never a loan.
+      :upgrade_newest,
+      :upgrade_oldest,
     ] {
       var next_parts = copy parts, next_model = copy model
       run(edit next_parts, edit next_model, step, path, steps_left)
@@ -448,23 +490,36 @@ fn save_each_state(edit parts: PartMap<Int>, edit model: Model, steps: [Step], s
   }
 }
 
-test "it agrees with the model on every join of two branches of two steps" {
-  set_time_limit(120s)
-
-  // The second has wholes of one part.
-  var (parts, model) = start(each([0, 0, 1, 1], [0, 1, 2, 2]))
-  save_each_state(edit parts, edit model, [:take, :refill, :lend(:shared), :lend(:exclusive)], 2)
+fn join_each_pair(edit parts: PartMap<Int>, edit model: Model) {
   for ours in 1..=model.points.size {
     for theirs in 1..=model.points.size {
       run_go_back(edit parts, edit model, ours)
 
-      // Nothing is held at point 1, so joining that too leaves every missing part maybe taken.
+      // Nothing is missing at point 1, so joining that too leaves every missing part maybe taken.
       for number in [theirs, 1] {
         run_join(edit parts, edit model, number)
         expect_agreement(parts, model)
       }
     }
   }
+}
+
+test "it agrees with the model on every join of two branches of two steps" {
+  set_time_limit(120s)
+
+  // The second has wholes of one part.
+  var (parts, model) = start(each([0, 0, 1, 1], [0, 1, 2, 2]))
+  save_each_state(edit parts, edit model, [:take, :refill, :lend(:shared), :lend(:exclusive)], 2)
+  join_each_pair(edit parts, edit model)
+}
+
+test "it agrees with the model on every join of two branches that may upgrade an earlier loan" {
+  set_time_limit(120s)
+  var (parts, model) = start([0, 0, 1, 1])
+  run(edit parts, edit model, :lend(:shared), ["0", "0"], 0)
+  steps = [Step.take, :lend(:shared), :return_oldest, :upgrade_newest]
+  save_each_state(edit parts, edit model, steps, 2)
+  join_each_pair(edit parts, edit model)
 }
 
 test "it agrees with the model when the newer of two takes of one whole is blamed" {
