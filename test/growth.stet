@@ -63,6 +63,7 @@ fn time_path_calls(sample: Sample, path: [Text]) {
   insist_quick(sample, "refill", (edit parts) => parts.refill(path))
   insist_quick(sample, "lend", (edit parts) => { _ = parts.lend(path, :shared, 0) })
   insist_quick(sample, "return_loan", (edit parts) => { _ = parts.return_loan(path, 2) })
+  insist_quick(sample, "upgrade", (edit parts) => parts.upgrade(path, 2))
 }
 
 fn time_reports(sample: Sample) {
@@ -123,6 +124,12 @@ fn time_loan_search(count: Size) {
   insist_quick(sample, "looking for each number", (edit map) => {
     for loan in index_loans {
       _ = map.return_loan(["book", "text"], loan) catch _ {}
+    }
+  })
+
+  insist_quick(sample, "refusing to upgrade each loan", (edit map) => {
+    for loan in index_loans {
+      map.upgrade(["book", "index"], loan) catch _ {}
     }
   })
 }

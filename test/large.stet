@@ -1,6 +1,6 @@
 // Runs every call on values that are very wide, very deep or very many, and prints the times.
 
-import movable_parts { PartMap, Shape }
+import movable_parts { PartMap, Refusal, Shape }
 
 const width = 200_000
 const depth = 5_000
@@ -102,10 +102,14 @@ fn wide_join() {
   join_whole_with_parts(Shape.of(names), names[..width / 2].map(name => List.filled(1, name)))
 }
 
-fn deep_join() {
+fn deepest_shape() -> Shape {
   var shape = Shape.solid()
   for _ in 0..greatest_depth { shape = Shape.nested([("left", shape), ("right", shape)]) }
-  join_whole_with_parts(shape, [List<Text>.filled(greatest_depth, "left")])
+  shape
+}
+
+fn deep_join() {
+  join_whole_with_parts(deepest_shape(), [List<Text>.filled(greatest_depth, "left")])
 }
 
 fn many_values_join() {
@@ -124,6 +128,43 @@ fn many_values_join() {
   insist(parts.entries().map(entry => entry.path[0]) == names[1..], "the others keep their order")
 }
 
+// One branch upgrades loans of some of a value's parts, and the other leaves them shared.
+fn upgrade_parts(shape: Shape, inner_paths: [List<Text>]) {
+  paths = inner_paths.map(inner => [Text("value")] + inner)
+  var parts = PartMap<Int>.new()
+  parts.declare("value", shape, 0)
+  loans = paths.map(path => parts.lend(path, :shared, 1))
+  parts.lend(["value"], :shared, 2)
+  for path in paths {
+    insist(not try_upgrade(edit parts, ["value"]), "the parts' loans are in the way")
+    insist(not try_upgrade(edit parts, path), "the whole's loan is in the way")
+  }
+
+  parts.return_loan(["value"])
+  start = parts.save()
+  for path in paths { parts.upgrade(path) }
+  insist(parts.join(start), "the parts are now lent exclusively")
+  for index, path in paths {
+    insist(parts.return_loan(path, loans[index]).action == :lend(:exclusive), "it was upgraded")
+  }
+
+  insist(parts.holds().is_empty(), "each loan was out just once")
+}
+
+fn try_upgrade(edit parts: PartMap<Int>, path: [Text]) -> Bool {
+  parts.upgrade(path) catch Refusal(_) { return false }
+  true
+}
+
+fn wide_upgrades() {
+  names = numbered(width)
+  upgrade_parts(Shape.of(names), names.map(name => List.filled(1, name)))
+}
+
+fn deep_upgrade() {
+  upgrade_parts(deepest_shape(), [List<Text>.filled(greatest_depth, "left")])
+}
+
 fn timed<E>(title: Str, work: fn() fails E) fails E {
   start = Clock.monotonic()
   work()
@@ -138,4 +179,6 @@ fn main() {
   timed("joins of a value with {width} parts", wide_join)
   timed("joins of a value {greatest_depth} levels deep", deep_join)
   timed("a join of {width} values", many_values_join)
+  timed("upgrades of {width} parts", wide_upgrades)
+  timed("an upgrade {greatest_depth} levels deep", deep_upgrade)
 }
