@@ -337,6 +337,66 @@ pub fn PartMap.return_loan(edit self, path: [Text], number: Int? = none) -> igno
 // Makes a shared loan exclusive, with the same number and tag, and leaves an exclusive one as it
 // is. It names its loan as `return_loan` does. It's also refused if another loan overlaps that one.
 pub fn PartMap.upgrade(edit self, path: [Text], number: Int? = none) fails Refusal<Tag> | Mistake {
+  spec mode = if (old self).loans_on(path, :exclusive).is_empty() {
+    Mode.shared
+  } else {
+    Mode.exclusive
+  }
+
+  spec before = (old self).loans_on(path, mode)
+  spec chosen = before.find_last_where(loan => number is none or number == loan.number)
+
+  claim succeeds == (chosen is some(at) and (old self).has_no_other_loan(path, before[at].number))
+  claim (fails Refusal)
+    == (fails
+      and @is_declared(path)
+      and (chosen is not none or (before.is_empty() and @has_overlapping_loan(path, number))))
+
+  claim if fails Mistake(mistake) {
+    if not @is_declared(path) {
+      mistake == :unknown_path(path)
+    } else if @is_unlent(path, :shared) and @is_unlent(path, :exclusive) {
+      mistake == :nothing_to_upgrade(path)
+    } else {
+      number is some(wanted) and mistake == :unknown_loan_to_upgrade(path, wanted)
+    }
+  }
+
+  // If my loan is on this path, the cause is another. Otherwise it's what a return would blame.
+  claim if fails Refusal(refusal) {
+    @blames_rightly(refusal, :upgrade, path)
+      and if chosen is some(at) {
+        @is_first_other_sharer(refusal.cause, path, before[at].number)
+      } else {
+        refusal.cause.path != path
+          and if number is none {
+            @has_first_cause(refusal)
+          } else {
+            number == refusal.cause.number
+          }
+      }
+  }
+
+  claim if fails or mode is :exclusive { identical(self, old self) }
+  claim @has_same_values(old self) and identical(@taken, old @taken)
+  claim identical(@history(), (old self).history())
+  claim every other: List<Text>, other_mode: Mode {
+    other == path or identical(@loans_on(other, other_mode), (old self).loans_on(other, other_mode))
+  }
+
+  // The path had just that loan, and still does.
+  claim if succeeds and mode is :shared {
+    before is [was]
+      and @loans_on(path, :exclusive) is [now]
+      and now.value.is_upgrade_of(was.value)
+      and @loans_on(path, :shared).is_empty()
+  }
+
+  // Whether or not it succeeds, the same loans are out.
+  claim every other: List<Text>, given: Int {
+    @has_loan(other, given) == (old self).has_loan(other, given)
+  }
+
   (found_mode, index) = @find_loan(:upgrade, path, number)
   if found_mode is :exclusive { return }
   if @find_other_sharer(path, index) is some(cause) {

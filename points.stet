@@ -115,14 +115,16 @@ fn PartMap.merge_holds(self, other: PartMap<Tag>) -> (Takes<Tag>, Loans<Tag>, Lo
   taken = merge_takes(@taken, other.taken, @values, 0, proof_only([]), @past)
   exclusive = merge_loans(@exclusive, other.exclusive)
   var shared = merge_loans(@shared, other.shared)
+  spec ever_shared = shared
 
   // A loan that's been upgraded on just one branch is now in both trees, and stays exclusive.
   shared.subtract(exclusive)
   proof {
     @shapes_decide_paths(other)
     @merged_loans_are_loans(other, exclusive, :exclusive)
-    @merged_loans_are_loans(other, shared, :shared)
-    @merged_holds_are_apart(other, taken, exclusive, shared)
+    @merged_loans_are_loans(other, ever_shared, :shared)
+    @upgrades_are_merged(other, exclusive, ever_shared, shared)
+    @merged_holds_are_apart(other, taken, exclusive, ever_shared, shared)
     prove every path: List<Text> { is_sound_at(taken, @values, [], @past, path) } by {
       takes_by_path(taken, @values, [], @past, path)
     }
@@ -150,19 +152,24 @@ fn PartMap.find_clash(self, other: PartMap<Tag>) -> (Operation<Tag>, Operation<T
     fails Mistake {
   proved require @has_same_shapes(other)
   proved require other.past.is_prefix_of(@past) or @past.is_prefix_of(other.past)
-  claim if succeeds and result is some((loan, hold)) { @is_clash(other, loan, hold) }
-  claim succeeds and (result is none) == other.admits_loans_of(self)
+  claim succeeds
+  claim if succeeds and result is none { other.admits_loans_of(self) }
+  claim if succeeds and result is some((loan, hold)) {
+    @is_clash(other, loan, hold) and not (other.admits_loans_of(self) and @admits_loans_of(other))
+  }
 
   holds = @holds()
   for done, hold in holds {
     invariant every loan in holds[..done] {
       if loan.action is :lend(mode) {
-        other.can_lend(loan.path, mode) or other.is_held_by(loan.path, loan)
+        other.can_lend(loan.path, mode) or other.has_loan(loan.path, loan.number)
       }
     }
 
     :lend(mode) = hold.action else continue
+    proof @loan_is_on_its_path(other, hold)
     refusal = other.why_not_lend(hold.path, mode) else continue
+    proof @cause_decides_clash(other, hold, refusal)
 
     // A loan that's out on both branches doesn't clash with itself, whatever its modes. If others
     // share its part there, they're found when that branch's loans are tried on this one.

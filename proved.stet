@@ -3,7 +3,7 @@
 import ./core/marks { overlap }
 import ./movable_parts { Mistake, Mode, Operation, PartMap, Refusal, Shape, Status }
 
-pub type Change = take | refill | lend(Mode) | return_loan(Int?) | remove
+pub type Change = take | refill | lend(Mode) | return_loan(Int?) | upgrade(Int?) | remove
 
 // Whatever is done to one part, a part beside it can be taken or lent exactly when it could before.
 pub fn change_beside(edit map: PartMap<Text>, change: Change, path: [Text], sibling: [Text]) {
@@ -17,6 +17,7 @@ pub fn change_beside(edit map: PartMap<Text>, change: Change, path: [Text], sibl
     :refill => map.refill(path)
     :lend(mode) => map.lend(path, mode, "")
     :return_loan(number) => map.return_loan(path, number)
+    :upgrade(number) => map.upgrade(path, number)
     :remove => if path is [name] { map.remove(name) }
   }
 }
@@ -95,6 +96,21 @@ pub fn return_as_told(edit map: PartMap<Text>, path: [Text], number: Int?) -> Bo
   }
 
   true
+}
+
+// Whatever comes of an upgrade, I can still return any loan by the number that I was given.
+pub fn return_after_upgrade(
+  edit map: PartMap<Text>,
+  path: [Text],
+  number: Int?,
+  lent: [Text],
+  given: Int,
+) -> Operation<Text> {
+  proved require map.has_loan(lent, given)
+  claim succeeds and result.number == given and result.tag == (old map).history()[given - 1].tag
+
+  map.upgrade(path, number) catch _ {}
+  map.return_loan(lent, given)
 }
 
 // A number names just one operation, whether or not that's still in force.

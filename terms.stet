@@ -29,7 +29,7 @@ pub spec fn PartMap.loans_on(self, path: [Text], mode: Mode) -> [Frozen<Operatio
   }
 }
 
-// Every declaration, take and loan that has succeeded, oldest first.
+// Every declaration, take and loan that has succeeded, as it was made, oldest first.
 pub spec fn PartMap.history(self) -> [Operation<Tag>] { @past }
 
 // The map as it was at a point, if that's been saved and not discarded.
@@ -38,11 +38,22 @@ pub spec fn PartMap.point(self, number: Int) -> PartMap<Tag>? { @points.get(numb
 // How many points have ever been saved.
 pub spec fn PartMap.saves(self) -> Int { @last_point }
 
-// Whether this is exactly what the operation with its number was.
+// Whether this is exactly what the operation with its number was, or else that loan upgraded.
 pub spec fn PartMap.has_done(self, operation: Operation<Tag>) -> Bool { is_in(@past, operation) }
 
 spec fn is_in<Tag: Owned + Copy>(past: [Operation<Tag>], operation: Operation<Tag>) -> Bool {
-  1 <= operation.number <= past.size and identical(past[operation.number - 1], operation)
+  1 <= operation.number <= past.size
+    and (identical(past[operation.number - 1], operation)
+      or operation.is_upgrade_of(past[operation.number - 1]))
+}
+
+// Whether this is a shared loan made exclusive, and otherwise just as it was.
+pub spec fn Operation.is_upgrade_of(self, loan: Operation<Tag>) -> Bool {
+  loan.action == :lend(:shared)
+    and @action == :lend(:exclusive)
+    and @number == loan.number
+    and @path == loan.path
+    and identical(@tag, loan.tag)
 }
 
 // Whether a map's history is an earlier one's and then one operation, with what its caller gave.
@@ -78,6 +89,21 @@ pub spec fn PartMap.has_overlapping_loan(self, path: [Text], number: Int?) -> Bo
   any other: List<Text>, mode: Mode {
     overlap(other, path)
       and any loan in @loans_on(other, mode) { number is none or number == loan.number }
+  }
+}
+
+// Whether the loan with this number is out on exactly this path, in either mode.
+pub spec fn PartMap.has_loan(self, path: [Text], number: Int) -> Bool {
+  (any loan in @loans_on(path, :shared) { loan.number == number })
+    or any loan in @loans_on(path, :exclusive) { loan.number == number }
+}
+
+// Whether there's no loan of a part, an ancestor or a descendant, but the one with this number.
+pub spec fn PartMap.has_no_other_loan(self, path: [Text], number: Int) -> Bool {
+  every other: List<Text>, mode: Mode {
+    if overlap(other, path) {
+      every loan in @loans_on(other, mode) { loan.number == number }
+    }
   }
 }
 
@@ -226,6 +252,24 @@ pub spec fn PartMap.has_first_cause(self, refusal: Refusal<Tag>) -> Bool {
   }
 }
 
+// Whether a cause comes first in that order among the shared loans, leaving out the one numbered.
+pub spec fn PartMap.is_first_other_sharer(
+  self,
+  cause: Operation<Tag>,
+  path: [Text],
+  number: Int,
+) -> Bool {
+  cause.number != number
+    and (every loan in @loans_on(cause.path, :shared) {
+      loan.number == number or cause.number <= loan.number
+    })
+    and every outer: List<Text> {
+      every loan in @loans_on(outer, :shared) {
+        if outer.is_prefix_of(path) and loan.number != number { cause.path.is_prefix_of(outer) }
+      }
+    }
+}
+
 // Whether this is the record of the map's latest operation, with what its caller gave.
 pub spec fn PartMap.is_newest(self, operation: Operation<Tag>, path: [Text], tag: Tag) -> Bool {
   operation.number == @last_number and operation.path == path and identical(operation.tag, tag)
@@ -312,7 +356,7 @@ pub spec fn PartMap.has_same_declarations(self, other: PartMap<Tag>) -> Bool {
 pub spec fn PartMap.admits_loans_of(self, other: PartMap<Tag>) -> Bool {
   every path: List<Text>, mode: Mode {
     every loan in other.loans_on(path, mode) {
-      @can_lend(path, mode) or @is_held_by(path, loan.value)
+      @can_lend(path, mode) or @has_loan(path, loan.number)
     }
   }
 }
@@ -373,13 +417,32 @@ pub spec fn PartMap.is_join_of(self, a: PartMap<Tag>, b: PartMap<Tag>) -> Bool {
       and @can_share(path) == (a.can_share(path) and b.can_share(path))
   }
 
-  has_their_loans = every path: List<Text>, mode: Mode {
-    has_each_once(@loans_on(path, mode), a.loans_on(path, mode), b.loans_on(path, mode))
+  has_their_loans = every path: List<Text> {
+    a.are_joined_loans(b, path, @exclusive.at(path), @shared.at(path))
   }
 
   allows_what_both_do and has_their_loans and every smallest: List<Text> {
     if @is_solid(smallest) { @is_missing_as_joined(a, b, smallest) }
   }
+}
+
+// Whether these are a path's loans on either of two branches, each once. One that's been upgraded
+// on just one of them is exclusive.
+spec fn PartMap.are_joined_loans(
+  self,
+  other: PartMap<Tag>,
+  path: [Text],
+  exclusive: [Frozen<Operation<Tag>>],
+  shared: [Frozen<Operation<Tag>>],
+) -> Bool {
+  has_each_once(exclusive, @exclusive.at(path), other.exclusive.at(path))
+    and if exclusive.first() is some(kept) {
+      shared.is_empty()
+        and (every loan in @shared.at(path) { kept.value.is_upgrade_of(loan.value) })
+        and every loan in other.shared.at(path) { kept.value.is_upgrade_of(loan.value) }
+    } else {
+      has_each_once(shared, @shared.at(path), other.shared.at(path))
+    }
 }
 
 // A smallest part is missing if it is on either branch, and is held by the older take. It's only

@@ -117,6 +117,12 @@ fn Marks.find_overlap_reversed(self, path: [Text]) -> List<Text>? {
 // Returns the way from a path down to one of its descendants that's marked, if there is any.
 pub fn Marks.find_below(self, path: [Text]) -> List<Text>? {
   claim terminates
+  claim if result is some(inner) { inner.size > 0 and @at(path + inner).size > 0 }
+  claim if result is none {
+    every other: List<Text> {
+      if path.is_prefix_of(other) and other != path { @at(other).is_empty() }
+    }
+  }
 
   if not path.is_empty() { return (try @parts.get(path[0])).find_below(path[1..]) }
   if @parts.is_empty() { return none }
@@ -206,9 +212,26 @@ pub fn Marks.remove(edit self, path: [Text], index: Size) -> Mark {
 // Removes the marks from each path that another tree marks too.
 pub fn Marks.subtract(edit self, other: Marks<Mark>) {
   claim terminates
+  claim every depth: Size {
+    if (old self).fits_in(depth) { @fits_in(depth) }
+  }
+
+  claim @is_difference_of(old self, other)
 
   if other.is_marked() { @here.clear() }
   for name, theirs in other.parts {
+    invariant every depth: Size {
+      if (old self).fits_in(depth) { @fits_in(depth) }
+    }
+
+    invariant every path: List<Text> {
+      if other.at(path).size > 0 and (path.is_empty() or not _rest.has(path[0])) {
+        @at(path).is_empty()
+      } else {
+        identical(@at(path), (old self).at(path))
+      }
+    }
+
     edit part = @parts.get(name) else continue
     part.subtract(theirs)
     if part.is_empty() { @parts.swap_remove(name) }
@@ -331,6 +354,17 @@ pub spec fn Marks.has_overlapping(self, path: [Text], mark: Mark) -> Bool {
   }
 
   @parts.get(path[0]) is some(part) and part.has_overlapping(path[1..], mark)
+}
+
+// Whether a tree has the marks of another, except on the paths that a third one marks.
+pub spec fn Marks.is_difference_of(self, all: Marks<Mark>, removed: Marks<Mark>) -> Bool {
+  every path: List<Text> {
+    if removed.at(path).is_empty() {
+      identical(@at(path), all.at(path))
+    } else {
+      @at(path).is_empty()
+    }
+  }
 }
 
 // Whether no path in the tree has more names than this.

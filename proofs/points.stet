@@ -34,44 +34,83 @@ proof fn PartMap.takes_can_be_merged(self, branch: PartMap<Tag>) {
   takes_by_level(branch.taken, @values, [], @past, 1 << 48)
 }
 
-// Whether a loan in this mode on `lent` wouldn't conflict with a map's takes and loans.
-spec fn PartMap.has_room_for(self, lent: [Text], mode: Mode) -> Bool {
-  @is_declared(lent) and @taken.is_clear(lent) and every other: List<Text> {
-    if overlap(lent, other) {
-      if mode is :shared {
-        @exclusive.at(other).is_empty()
-      } else {
-        @shared.at(other).is_empty() and (other == lent or @exclusive.at(other).is_empty())
-      }
-    }
-  }
-}
-
-proof fn PartMap.has_room_for_its_own(self, lent: [Text], mode: Mode) {
-  require lent.size <= 1 << 48 and are_names(lent)
-  claim if @loans_on(lent, mode).size > 0 { @has_room_for(lent, mode) }
-
-  if @is_declared(lent) { @clear_is_complete(lent) }
-}
-
-proof fn PartMap.has_room_for_either(self, other: PartMap<Tag>, lent: [Text], mode: Mode) {
+// Nothing is missing on this branch from a part that's lent on either.
+proof fn PartMap.has_what_either_lent(self, other: PartMap<Tag>, lent: [Text], mode: Mode) {
   require @admits_loans_of(other) and lent.size <= 1 << 48 and are_names(lent)
   claim if @loans_on(lent, mode).size + other.loans_on(lent, mode).size > 0 {
-    @has_room_for(lent, mode)
+    @is_declared(lent) and @taken.is_clear(lent)
   }
 
-  claim every ours in @exclusive.at(lent), theirs in other.exclusive.at(lent) {
-    ours.number == theirs.number
-  }
-
-  @has_room_for_its_own(lent, mode)
   if @is_declared(lent) { @clear_is_complete(lent) }
   prove if other.loans_on(lent, mode).first() is some(loan) {
-    @can_lend(lent, mode) or @is_held_by(lent, loan.value)
+    @can_lend(lent, mode) or @has_loan(lent, loan.number)
+  }
+}
+
+// All that an exclusive loan overlaps on another branch is itself, which may still be shared there.
+proof fn PartMap.overlaps_only_itself(
+  self,
+  other: PartMap<Tag>,
+  lent: List<Text>,
+  near: List<Text>,
+  mode: Mode,
+) {
+  require @admits_loans_of(other)
+  claim if overlap(lent, near) and @exclusive.at(lent).first() is some(ours) {
+    (near == lent or other.loans_on(near, mode).is_empty())
+      and every theirs in other.loans_on(near, mode) { theirs.number == ours.number }
   }
 
-  prove if other.loans_on(lent, :exclusive).first() is some(loan) {
-    @can_take(lent) or @is_held_by(lent, loan.value)
+  prove every loan in other.loans_on(near, mode) {
+    @can_lend(near, mode) or @has_loan(near, loan.number)
+  } by {
+    cases mode
+  }
+
+  prove if other.loans_on(near, mode).first() is some(loan) {
+    @can_lend(near, mode) or @has_loan(near, loan.number)
+  }
+}
+
+proof fn PartMap.loan_is_on_its_path(self, other: PartMap<Tag>, loan: Operation<Tag>) {
+  require @has_same_shapes(other) and @is_partly_held_by([], loan) and loan.action is :lend(_)
+  claim @is_held_by(loan.path, loan) and @has_done(loan) and other.is_declared(loan.path)
+
+  @shapes_decide_paths(other)
+}
+
+// If another branch would refuse a loan, the cause is that very loan, or else one that stops a
+// join.
+proof fn PartMap.cause_decides_clash(
+  self,
+  other: PartMap<Tag>,
+  loan: Operation<Tag>,
+  refusal: Refusal<Tag>,
+) {
+  spec cause = refusal.cause
+
+  require other.past.is_prefix_of(@past) or @past.is_prefix_of(other.past)
+  require loan.action is :lend(_) and @is_held_by(loan.path, loan) and @has_done(loan)
+  require other.blames_rightly(refusal, loan.action, loan.path)
+  require loan.action is :lend(asked) and not other.can_lend(loan.path, asked)
+
+  claim if cause.number == loan.number { other.has_loan(loan.path, loan.number) }
+  claim if cause.number != loan.number { @is_clash(other, loan, cause) }
+  claim if cause.number != loan.number and other.admits_loans_of(self) {
+    not @admits_loans_of(other)
+  }
+
+  prove if cause.number == loan.number { cause.action is :lend(_) and refusal.held == loan.path }
+  prove other.is_held_by(refusal.held, cause)
+
+  // If the other branch has the loan too, it's shared there, with the cause, and exclusive here.
+  if cause.number != loan.number and other.admits_loans_of(self) and @admits_loans_of(other) {
+    prove other.has_loan(loan.path, loan.number)
+    other.has_what_either_lent(self, loan.path, :shared)
+    other.has_what_either_lent(self, loan.path, :exclusive)
+    if refusal.held.is_prefix_of(loan.path) { other.taken.covers_inside(refusal.held, loan.path) }
+    prove cause.action == :lend(:shared)
+    @overlaps_only_itself(other, loan.path, cause.path, :shared)
   }
 }
 
@@ -122,12 +161,40 @@ proof fn union_of_loans<Tag: Owned + Copy>(
   claim merged.is_empty() == (ours.is_empty() and theirs.is_empty())
 }
 
+// A shared loan that's dropped, because its path has an exclusive one, is that very loan.
+proof fn PartMap.upgrades_are_merged(
+  self,
+  other: PartMap<Tag>,
+  exclusive: Loans<Tag>,
+  ever_shared: Loans<Tag>,
+  shared: Loans<Tag>,
+) {
+  require @admits_loans_of(other) and other.admits_loans_of(self) and other.past.is_prefix_of(@past)
+  require every path: List<Text> {
+    @are_loans_of_either(other, exclusive.at(path), path, :exclusive)
+  }
+
+  require every path: List<Text> {
+    @are_loans_of_either(other, ever_shared.at(path), path, :shared)
+  }
+
+  require shared.is_difference_of(ever_shared, exclusive)
+
+  claim every path: List<Text> {
+    @are_joined_loans(other, path, exclusive.at(path), shared.at(path))
+  } by {
+    @overlaps_only_itself(other, path, path, :shared)
+    other.overlaps_only_itself(self, path, path, :shared)
+  }
+}
+
 // If two branches can be joined, their merged takes and loans don't get in each other's way.
 proof fn PartMap.merged_holds_are_apart(
   self,
   other: PartMap<Tag>,
   taken: Takes<Tag>,
   exclusive: Loans<Tag>,
+  ever_shared: Loans<Tag>,
   shared: Loans<Tag>,
 ) {
   require @admits_loans_of(other) and other.admits_loans_of(self)
@@ -136,15 +203,21 @@ proof fn PartMap.merged_holds_are_apart(
     @are_loans_of_either(other, exclusive.at(path), path, :exclusive)
   }
 
-  require every path: List<Text> { @are_loans_of_either(other, shared.at(path), path, :shared) }
+  require every path: List<Text> {
+    @are_loans_of_either(other, ever_shared.at(path), path, :shared)
+  }
+
+  require shared.is_difference_of(ever_shared, exclusive)
 
   claim every lent: List<Text>, near: List<Text> {
     if exclusive.at(lent).size > 0 and overlap(lent, near) {
       shared.at(near).is_empty() and exclusive.at(near).size == if near == lent { 1 } else { 0 }
     }
   } by {
-    @has_room_for_either(other, lent, :exclusive)
-    other.has_room_for_either(self, lent, :exclusive)
+    @overlaps_only_itself(other, lent, near, :shared)
+    @overlaps_only_itself(other, lent, near, :exclusive)
+    other.overlaps_only_itself(self, lent, near, :shared)
+    other.overlaps_only_itself(self, lent, near, :exclusive)
     prove if exclusive.at(lent).size > 1 {
       exclusive.at(lent)[0].number == exclusive.at(lent)[1].number
     }
@@ -156,8 +229,8 @@ proof fn PartMap.merged_holds_are_apart(
     }
   } by {
     spec mode = if shared.at(lent).is_empty() { Mode.exclusive } else { Mode.shared }
-    @has_room_for_either(other, lent, mode)
-    other.has_room_for_either(self, lent, mode)
+    @has_what_either_lent(other, lent, mode)
+    other.has_what_either_lent(self, lent, mode)
     taken.covers_nothing_that_is_clear(lent, inner)
   }
 }
@@ -165,17 +238,27 @@ proof fn PartMap.merged_holds_are_apart(
 proof fn PartMap.allows_what_both_did(self, ours: PartMap<Tag>, theirs: PartMap<Tag>) {
   require @has_same_values(ours) and @has_same_shapes(theirs)
   require is_merge(@taken, ours.taken, theirs.taken, @values)
-  require every path: List<Text>, mode: Mode {
-    @loans_on(path, mode).is_empty()
-      == (ours.loans_on(path, mode).is_empty() and theirs.loans_on(path, mode).is_empty())
+  require every path: List<Text> {
+    ours.are_joined_loans(theirs, path, @exclusive.at(path), @shared.at(path))
   }
 
   claim every path: List<Text> {
     @can_take(path) == (ours.can_take(path) and theirs.can_take(path))
       and @can_share(path) == (ours.can_share(path) and theirs.can_share(path))
   } by {
+    prove every lent: List<Text> {
+      @exclusive.at(lent).is_empty()
+          == (ours.exclusive.at(lent).is_empty() and theirs.exclusive.at(lent).is_empty())
+        and if @exclusive.at(lent).is_empty() {
+          @shared.at(lent).is_empty()
+            == (ours.shared.at(lent).is_empty() and theirs.shared.at(lent).is_empty())
+        }
+    }
+
     prove every mode: Mode {
-      @is_unlent(path, mode) == (ours.is_unlent(path, mode) and theirs.is_unlent(path, mode))
+      if mode is :exclusive or @is_unlent(path, :exclusive) {
+        @is_unlent(path, mode) == (ours.is_unlent(path, mode) and theirs.is_unlent(path, mode))
+      }
     }
 
     // On each of the three maps, a part is complete exactly when its tree of takes is clear there.
