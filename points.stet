@@ -90,7 +90,6 @@ pub fn PartMap.join(edit self, number: Int) -> ignorable Bool fails JoinFailure<
     fail JoinFailure.one_branch_only(declaration)
   }
 
-  prove @has_same_shapes(point)
   if (@find_clash(point) else point.find_clash(self)) is some((a, b)) {
     fail if a.number < b.number { JoinFailure.clash(a, b) } else { JoinFailure.clash(b, a) }
   }

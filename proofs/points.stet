@@ -63,8 +63,6 @@ proof fn PartMap.overlaps_only_itself(
 
   prove every loan in other.loans_on(near, mode) {
     @can_lend(near, mode) or @has_loan(near, loan.number)
-  } by {
-    cases mode
   }
 
   prove if other.loans_on(near, mode).first() is some(loan) {
@@ -75,8 +73,6 @@ proof fn PartMap.overlaps_only_itself(
 proof fn PartMap.loan_is_on_its_path(self, other: PartMap<Tag>, loan: Operation<Tag>) {
   require @has_same_shapes(other) and @is_partly_held_by([], loan) and loan.action is :lend(_)
   claim @is_held_by(loan.path, loan) and @has_done(loan) and other.is_declared(loan.path)
-
-  @shapes_decide_paths(other)
 }
 
 // If another branch would refuse a loan, the cause is that very loan, or else one that stops a
@@ -99,9 +95,6 @@ proof fn PartMap.cause_decides_clash(
   claim if cause.number != loan.number and other.admits_loans_of(self) {
     not @admits_loans_of(other)
   }
-
-  prove if cause.number == loan.number { cause.action is :lend(_) and refusal.held == loan.path }
-  prove other.is_held_by(refusal.held, cause)
 
   // If the other branch has the loan too, it's shared there, with the cause, and exclusive here.
   if cause.number != loan.number and other.admits_loans_of(self) and @admits_loans_of(other) {
@@ -183,6 +176,7 @@ proof fn PartMap.upgrades_are_merged(
   claim every path: List<Text> {
     @are_joined_loans(other, path, exclusive.at(path), shared.at(path))
   } by {
+    // The loan may have been upgraded on either branch.
     @overlaps_only_itself(other, path, path, :shared)
     other.overlaps_only_itself(self, path, path, :shared)
   }
