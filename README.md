@@ -40,11 +40,12 @@ A path is a list of names: that of a value, and then one for each level of its p
 | `lend(path, :exclusive, tag)` | Lends a part, and returns the loan's number. | The same as `take` |
 | `lend(path, :shared, tag)` | Lends a part that others may share, and returns the loan's number. | Anything in it that's missing, or an overlapping exclusive loan |
 | `return_loan(path)`, `return_loan(path, number)` | Ends the newest loan on exactly that path, or the one with that number, and returns it. | A loan of an ancestor or a descendant, if the path has none of its own. With a number, only by that loan |
+| `upgrade(path)`, `upgrade(path, number)` | Makes the loan that `return_loan` would end exclusive, if it isn't already. It keeps its number, its tag and its place among the holds, and can't be made shared again. | The same as `return_loan`, or any other loan that overlaps it |
 | `remove(name)` | Ends a value, whether its parts are present or missing. The name can then be declared afresh, and is listed last. | A loan in it |
 
 A call that fails changes nothing. It fails with one of these, and both print as a sentence:
 - A `Refusal`, if an earlier operation is in the way. Its `cause` has that operation's `number`, `action`, `path` and `tag`, and `held` is a part that the cause still holds. If the cause is a take, `held` is all maybe taken if `is_maybe_taken` is true, and otherwise all taken.
-- A `Mistake`, if nothing is to blame: `unknown_path`, `nothing_missing` from a refill, or `nothing_lent` or `unknown_loan` from a return.
+- A `Mistake`, if nothing is to blame: `unknown_path`, `nothing_missing` from a refill, `nothing_lent` or `unknown_loan` from a return, or in their place `nothing_to_upgrade` or `unknown_loan_to_upgrade` from an upgrade.
 
 | Question | Answer |
 |-|-|
@@ -86,16 +87,16 @@ while has_changed {
 After a join:
 - A smallest part that's taken on both branches is taken. If it's missing on just one, or maybe taken on either, it's *maybe taken*. That counts as missing, and a refusal that blames it ends with ", on some branches".
 - A smallest part that's missing on both is held by the older take. A take that so loses parts, or whose parts differ in status, is treated like one that's partly refilled.
-- A loan that's out on either branch is out, once, with its own number, mode and age.
+- A loan that's out on either branch is out, once, with its own number, mode and age. If it's been upgraded on either branch, it's exclusive.
 
 A join that fails changes nothing. Its `JoinFailure` prints as a sentence, and is one of these:
 - `one_branch_only(declaration)`, with the oldest declaration that one branch lacks. So remove a branch's local variables first. A name that's been declared again is a different value.
 - Otherwise `clash(older, newer)`, if a loan on one branch overlaps a missing part or a different loan on the other, unless both loans are shared.
 
 ## Costs
-A map stores only its declarations and what's taken or lent now, and a copy of those for each point. Shapes are shared, so one with 2^100 parts costs no more than its description. A take, a refill, a loan, a return or a `why_not` question follows one path, and takes about a microsecond in a value with 200,000 parts. `status`, `entries` and `holds` visit what's expanded. These cost more:
+A map stores only its declarations and what's taken or lent now, and a copy of those for each point. Shapes are shared, so one with 2^100 parts costs no more than its description. A take, a refill, a loan, a return, an upgrade or a `why_not` question follows one path, and takes about a microsecond in a value with 200,000 parts. `status`, `entries` and `holds` visit what's expanded. These cost more:
 - The first refill inside a taken whole also visits the siblings along its path, which takes about 15 ms if there are 200,000.
-- A return by number moves the newer loans of that same path along a list, so returning 200,000 loans of one part, oldest first, takes about 4 s. If the path has no loans, it visits what `holds` would.
+- A return by number moves the newer loans of that same path along a list, so returning 200,000 loans of one part, oldest first, takes about 4 s. If the path has no loans, a return or an upgrade by number visits what `holds` would.
 - Comparing shapes with `==` visits every part, however much they share, and ignores the order of parts.
 
 `save`, `go_back`, `discard`, `join` and `remove` take time in step with the number of values and what's expanded, and never with a shape's full size. A join also follows the path of each hold. If it splits a take, it visits the siblings along the way, as a refill does.
@@ -103,19 +104,20 @@ A map stores only its declarations and what's taken or lent now, and a copy of t
 The calls recurse once for each level of a shape. In a native program 100,000 levels work, and 200,000 run out of stack, which is a panic. A join can run out at 150,000. A browser's stack is far smaller.
 
 ## What's proved
-- `take` succeeds exactly when the path is declared, nothing in it is missing, and no loan overlaps it. `declare`, `lend`, `refill`, `return_loan`, `remove`, `go_back`, `discard` and `join` likewise succeed exactly when the rules above say so, and the `why_not` questions give the very refusal that `take` or `lend` would.
+- `take` succeeds exactly when the path is declared, nothing in it is missing, and no loan overlaps it. `declare`, `lend`, `refill`, `return_loan`, `upgrade`, `remove`, `go_back`, `discard` and `join` likewise succeed exactly when the rules above say so, and the `why_not` questions give the very refusal that `take` or `lend` would.
 - An exclusive loan never overlaps another loan, and nothing is both lent and missing.
-- Taking, refilling, lending or returning a part never changes the status of a part beside it, or whether that can be taken or lent. Nor does removing another value.
+- Taking, refilling, lending, upgrading or returning a part never changes the status of a part beside it, or whether that can be taken or lent. Nor does removing another value.
 - A whole that isn't lent can be taken once all of its smallest missing parts have been refilled, in any order and any grouping.
-- A call that fails changes nothing, and reports the right `Mistake` if it isn't refused. A return that isn't refused reports `nothing_lent` if no loan overlaps the part, and otherwise `unknown_loan` for a wrong number.
-- A refusal's cause is an earlier operation, just as it was made, on an overlapping path. It's still in force, and conflicts with the request. Its `held` is the cause's own path, unless the cause is a take that the map has split into parts. A take's `held` is all taken or all maybe taken, as `is_maybe_taken` says.
-- A refusal names an exclusive loan before a shared one, and a loan before a take. Within one kind it names what holds the outermost ancestor, and the oldest loan of a path. But a return by number names the loan with that number.
+- A call that fails changes nothing, and reports the right `Mistake` if it isn't refused. A return that isn't refused reports `nothing_lent` if no loan overlaps the part, and otherwise `unknown_loan` for a wrong number. An upgrade reports its own two in the same way.
+- A refusal's cause is an earlier operation, on an overlapping path. It's just as it was made, except that a shared loan may have become exclusive. It's still in force, and conflicts with the request. Its `held` is the cause's own path, unless the cause is a take that the map has split into parts. A take's `held` is all taken or all maybe taken, as `is_maybe_taken` says.
+- A refusal names an exclusive loan before a shared one, and a loan before a take. Within one kind it names what holds the outermost ancestor, and the oldest loan of a path. But a return or an upgrade by number, on the wrong path, names the loan with that number. An upgrade on the right path never blames its own loan.
 - A refused return never blames a take, and the same call succeeds on the path of its cause.
 - No two operations ever have the same number. A return by number ends the loan that was given that number, and no other.
+- An upgrade makes its loan exclusive, with the same number, path and tag, and leaves every other loan and take as it was. It uses no operation's number, and changes nothing if the loan was exclusive already. Whether or not it succeeds, the same loans are out, and each can still be returned by its number.
 - `status` is the status that all of a whole's smallest parts share, and is `:mixed` exactly when they differ. It's `:present` exactly when `take` would succeed. A shared loan would succeed if it's `:present` or `:lent(:shared)`, and be refused if it's `:taken`, `:maybe_taken` or `:lent(:exclusive)`.
 - `entries` has each smallest part in exactly one entry, with the right status, in the order of declaration. A whole is shown in parts exactly when they differ.
 - `holds` has exactly the takes and loans that still hold some of a part, each once, oldest first. It's empty exactly when `take` would succeed.
-- After a join, a part can be taken or lent exactly when it could on both branches. Each missing smallest part has the status and the take that the rules above give it, no other part is missing, and the loans are those of either branch, each once.
+- After a join, a part can be taken or lent exactly when it could on both branches. Each missing smallest part has the status and the take that the rules above give it, no other part is missing, and the loans are those of either branch, each once. One that's exclusive on either is exclusive.
 - A join answers true exactly when a smallest part's status differs from the point's. One that fails gives the oldest declaration that a branch lacks, or if there's none, two operations that do clash, older first.
 - Going back restores the very values, takes and loans that were saved, whatever calls came between, unless that point was discarded. So `has`, `status`, `holds` and the `why_not` questions give the answers that they gave then. No call changes a point, and no two points have the same number.
 - A removal ends just that value, and keeps the others in order. Saving, going back, discarding, joining and removing never use an operation's number.
@@ -139,4 +141,4 @@ Where the proofs stop:
 - Very wide, very deep and very many values (test/large.stet).
 - That calls stay quick on a very deep value, that finding a loan does among very many, and that a join doesn't visit parts that aren't expanded (test/growth.stet).
 
-Besides the proofs, the map's calls are compared with a plain model, on generated shapes and steps, on every run of four steps on a small value, and on every join of two branches of two steps (tests/model.tests).
+Besides the proofs, the map's calls are compared with a plain model, on generated shapes and steps, on every run of four steps on a small value, and on every join of two branches of two steps, including those that upgrade an earlier loan (tests/model.tests).
