@@ -84,6 +84,8 @@ while has_changed {
 }
 ```
 
+That loop stops once no status changes, and a status doesn't say how many loans a part has. So if the body adds a shared loan to a part that was lent already, the loop can miss a refusal that only a later round would get.
+
 After a join:
 - A smallest part that's taken on both branches is taken. If it's missing on just one, or maybe taken on either, it's *maybe taken*. That counts as missing, and a refusal that blames it ends with ", on some branches".
 - A smallest part that's missing on both is held by the older take. A take that so loses parts, or whose parts differ in status, is treated like one that's partly refilled.
@@ -104,29 +106,46 @@ A map stores only its declarations and what's taken or lent now, and a copy of t
 The calls recurse once for each level of a shape. In a native program 100,000 levels work, and 200,000 run out of stack, which is a panic. A join can run out at 150,000. A browser's stack is far smaller.
 
 ## What's proved
-- `take` succeeds exactly when the path is declared, nothing in it is missing, and no loan overlaps it. `declare`, `lend`, `refill`, `return_loan`, `upgrade`, `remove`, `go_back`, `discard` and `join` likewise succeed exactly when the rules above say so, and the `why_not` questions give the very refusal that `take` or `lend` would.
+Taking, refilling and lending:
+- `take` succeeds exactly when the path is declared, nothing in it is missing, and no loan overlaps it. `declare`, `lend`, `refill`, `return_loan`, `upgrade`, `remove`, `go_back`, `discard` and `join` likewise succeed exactly when the rules above say so.
 - An exclusive loan never overlaps another loan, and nothing is both lent and missing.
 - Taking, refilling, lending, upgrading or returning a part never changes the status of a part beside it, or whether that can be taken or lent. Nor does removing another value.
-- A whole that isn't lent can be taken once all of its smallest missing parts have been refilled, in any order and any grouping.
-- A call that fails changes nothing, and reports the right `Mistake` if it isn't refused. A return that isn't refused reports `nothing_lent` if no loan overlaps the part, and otherwise `unknown_loan` for a wrong number. An upgrade reports its own two in the same way.
-- A refusal's cause is an earlier operation, on an overlapping path. It's just as it was made, except that a shared loan may have become exclusive. It's still in force, and conflicts with the request. Its `held` is the cause's own path, unless the cause is a take that the map has split into parts. A take's `held` is all taken or all maybe taken, as `is_maybe_taken` says.
-- A refusal names an exclusive loan before a shared one, and a loan before a take. Within one kind it names what holds the outermost ancestor, and the oldest loan of a path. But a return or an upgrade by number, on the wrong path, names the loan with that number. An upgrade on the right path never blames its own loan.
-- A refused return never blames a take, and the same call succeeds on the path of its cause.
-- No two operations ever have the same number. A return by number ends the loan that was given that number, and no other.
-- An upgrade makes its loan exclusive, with the same number, path and tag, and leaves every other loan and take as it was. It uses no operation's number, and changes nothing if the loan was exclusive already. Whether or not it succeeds, the same loans are out, and each can still be returned by its number.
+- A whole that no loan overlaps can be taken once all that's missing from it has been refilled, in any order and any grouping.
+- No two of a map's operations have the same number. A return by number ends the loan that was given that number, and no other.
+- An upgrade makes its loan exclusive, with the same number, path and tag, and leaves every other loan and take as it was. It changes nothing if the loan was exclusive already. Whether or not it succeeds, the same loans are out, and each can still be returned by its number.
+- A removal ends just that value, and keeps the others in order.
+- Only a declaration, a take or a loan that succeeds uses up an operation number.
+
+Failures:
+- A call that fails changes nothing. The `why_not` questions give the very refusal that `take` or `lend` would.
+- A refusal blames an earlier operation, on an overlapping path, that's still in the way. That cause is shown as it was made, except that a shared loan may have become exclusive.
+- A refusal's `held` is the cause's own path, unless the cause is a take that has been split into parts. A take's `held` is all taken or all maybe taken, as `is_maybe_taken` says.
+- If several operations are in the way, a refusal blames an exclusive loan before a shared one, and a loan before a take. Among loans of one mode it prefers the outermost ancestor's, and a path's oldest. Among takes it prefers one that holds the whole part unsplit.
+- A return or an upgrade on the wrong path is refused only if that path overlaps the loan and has no loan of its own. If it gave a number, it blames the loan with that number. A refused return succeeds on the path of its cause.
+- An upgrade on the right path never blames its own loan.
+- A `Mistake` is of the right kind. A return's is `nothing_lent` if no loan overlaps the declared part, and otherwise `unknown_loan`, even if that loan is out on another path. An upgrade chooses between its own two in the same way.
+
+Questions:
 - `status` is the status that all of a whole's smallest parts share, and is `:mixed` exactly when they differ. It's `:present` exactly when `take` would succeed. A shared loan would succeed if it's `:present` or `:lent(:shared)`, and be refused if it's `:taken`, `:maybe_taken` or `:lent(:exclusive)`.
 - `entries` has each smallest part in exactly one entry, with the right status, in the order of declaration. A whole is shown in parts exactly when they differ.
 - `holds` has exactly the takes and loans that still hold some of a part, each once, oldest first. It's empty exactly when `take` would succeed.
-- After a join, a part can be taken or lent exactly when it could on both branches. Each missing smallest part has the status and the take that the rules above give it, no other part is missing, and the loans are those of either branch, each once. One that's exclusive on either is exclusive.
+
+Branches:
+- After a join, a part can be taken or lent exactly when it could on both branches.
+- After a join, a smallest part is missing exactly when it was on either branch, and has the status and the take given under "Branches and loops". The loans are those of either branch, each once. One that's exclusive on either is exclusive.
 - A join answers true exactly when a smallest part's status differs from the point's. One that fails gives the oldest declaration that a branch lacks, or if there's none, two operations that do clash, older first.
-- Going back restores the very values, takes and loans that were saved, whatever calls came between, unless that point was discarded. So `has`, `status`, `holds` and the `why_not` questions give the answers that they gave then. No call changes a point, and no two points have the same number.
-- A removal ends just that value, and keeps the others in order. Saving, going back, discarding, joining and removing never use an operation's number.
-- A shape has the parts that it was given, in order, and is refused exactly when a name is repeated. The name that it reports is such a one.
-- The map's storage never keeps a branch that has no take or loan in it.
+- Going back restores the very values, takes and loans that were saved, whatever calls came between, unless that point was discarded. So `has`, `status`, `holds` and the `why_not` questions give the answers that they gave then.
+- A point never changes until it's discarded, and no two of a map's points have the same number.
+
+Shapes and storage:
+- A shape has the parts that it was given, in order. Making one fails exactly when a name is repeated, and reports a repeated name.
+- Apart from shapes, declarations and points, the map keeps nothing for a part that has no take or loan in it.
 
 Where the proofs stop:
-- They're about calls that return or fail, so they don't rule out a panic (see below), and they say nothing about time or memory.
-- They're for the tags that this project uses each call with. That's Int for every call, and Text and the demo's record for some. The laws in proved.stet, such as those about siblings, refilling a whole, repeating a refused return and the answers after going back, are for Text alone.
+- They don't say that a checker finds every error. The loop shown above can stop too soon, and it isn't proved to end.
+- "Exactly when it could on both branches" isn't true of returns and upgrades. After a join, a loan that one branch returned can still be upgraded or returned, and a loan from one branch can block the upgrade of a loan from the other.
+- They're about calls that return or fail, so they don't rule out a panic (see below), and they set no limit on time or memory.
+- They're only for the types of tag that this project uses: Int for every call, and Text and the demo's record for some. The rules about several calls (proved.stet), such as those on siblings, refilling a whole, repeating a refused return and the answers after going back, are for Text alone.
 - Those about refilling a whole, the statuses that `status` and `entries` give, and a join's answer suppose that no shape is more than 2^48 levels deep. No memory could hold one that is.
 
 ## What's checked at run time
