@@ -1,5 +1,36 @@
 # Reviews
 
+## 2027-01-08, a second look, at shipping and memory (bd46ae5)
+**Two bugs found.** Neither is a wrong result from a call.
+
+### Bugs, worst first
+1. **A program that imports the package can't be released, even if it's README.md's example.**
+   - Input: run `stet new app tool`, and empty its src/ and test/. In it, run `stet add DIR local/movable_parts`, put README.md's first example in src/main.stet, and run `stet release`.
+   - Right answer: a release. SPEC.md asks for "a package that other programs import", these are README.md's own steps, and `stet build` isn't for shipping.
+   - What happened: "FAILED: 5 errors. Nothing was built." Each is `unproved`, and says "This is in package `local/movable_parts`. Its author needs to fix it." They're at core/marks.stet:205, 206 and 275, and movable_parts.stet:509 and 519.
+   - It depends on the calls. With Int tags, I declared one value and made one more call. With `refill` or `remove`, the release fails at core/marks.stet:275 and movable_parts.stet:509. With `parts.join(parts.save())` it fails in another way: "the claim at deps/local.movable_parts/proofs/points.stet:59 isn't proved". So does a copy of the demo that imports the added package. With just `take`, `lend`, `return_loan`, `upgrade`, `save`, `why_not_take` or `entries`, it passes.
+   - `stet run`, `stet build`, `stet prove` and `stet prove deps` all pass for the example. So do `stet release` and `stet release demo/main.stet` in the package's own folder. Adding `must only panic explicitly` to the example doesn't help. It also fails with the package as it was at 9aa5e3f and b65e69b.
+2. **Points go on paying for values, takes and loans that are gone, which can take gigabytes.**
+   - Input: declare wall with 200,000 parts, p0 to p199999. Take wall, and refill each part but p0. Then `save()` 1,000 times, as an editor might for undo.
+   - Right answer: about 30 MB, which is what it takes if I just take wall.p0 and save as often. Either way there's one hold, on one part. README.md says that a map "stores only its declarations and what's taken or lent now, and a copy of those for each point".
+   - What happened: the program peaked at 2,042 MB, or 2 MB for each point. It's the same if the parts were taken or lent one by one: with 20,000 parts, of which one is still held, 5,000 points took 1,263 MB or so, against 13 MB.
+   - Removed values do it too. Declare car, declare and remove 20,000 other values, and save 20,000 times. That took 5,027 MB, against 14 MB with car alone. A million ifs on car then took 13 s, against 1.1 s, though README.md says that their time is in step with the number of values.
+
+### What I tried
+All but the last line used separate programs that add the package. Memory is the peak resident size of a `stet build` program.
+- Releasing those programs, and points after a map has grown and shrunk, as above.
+- The exact sentence of each failure, in 300,000 random calls against a new model. That includes which take is blamed as split, which README.md calls only tested. There was no mismatch.
+- "Keep their answers and their speed": 300,000 calls print the same as before branches (9aa5e3f), and another 300,000 as before upgrades (b65e69b). Most times are within 7%. A loop that splits and lists a take is 5 to 13% slower than before branches.
+- Three million rounds of declaring, taking, lending, joining, removing and discarding, which stay at 13 MB. A tag of 1 MB on a take that's split 200,000 ways, and names of 400 bytes.
+- 100 tasks that lend, upgrade and return in one map, copies of a map, and tags that can't be printed. Calls 100,000 levels deep in a task, in `tasks.isolated`, in `cores.compute` and in a development build.
+- The package's tests as JavaScript and as Wasm, which pass.
+
+### For the owner to decide
+These costs are documented, but add up:
+- A point copies every declaration. With 3,000 values, a point before each of 3,000 takes used 3.5 GB. With 5,000 values, 5,000 ifs took 10 s.
+- With each of a value's 30,000 parts lent, trying to return each loan by its number on the whole's path took 42 s.
+- `status` is slow with even one hold. Lending each of 100,000 parts, asking for the whole's status and returning the part took 24 s.
+
 ## 2027-01-08, after upgrades (f623969)
 **No bug found.** The cases below do what was asked for or what's documented, but could hurt a user.
 
