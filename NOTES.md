@@ -18,6 +18,7 @@ These hold whatever I upgrade, save, go back to, join or remove. A part that's m
 10. After going back, every question has the answer that it had at that point, whatever has happened since.
 11. An upgrade never changes which loans are out, and I can still return each by the number that I was given.
 12. An upgrade that fails changes nothing.
+13. I can release a program that imports the package, whichever calls it makes and whatever its tags are.
 
 ## Other rules
 - A refused return by number names that loan. Otherwise, if several operations are in the way, a refusal names an exclusive loan before a shared one, and a loan before a take. Within one kind it prefers the outermost ancestor, and the oldest loan of a path. Among descendants it may name any, but the same calls always give the same answer.

@@ -2,7 +2,7 @@
 
 A map over nested paths that tracks which parts of a structured value are present, taken or lent out, and explains why a part can't be used. It suits a checker for moves and borrows, or an editor that checks out the parts of an assembly.
 
-Add it to a program with `stet add DIR local/movable_parts`, where DIR is this folder.
+Add it to a program with `stet add DIR local/movable_parts`, where DIR is this folder. The package's claims are proved here, so your release doesn't have to prove them.
 
 ```stet
 import local/movable_parts { PartMap, Refusal, Shape }
@@ -157,6 +157,7 @@ Where the proofs stop:
 - That a join only leaves a take split if it has lost parts or its parts differ in status.
 - That `entries` gives the very same list after going back.
 - The demo's checker.
+- That a program which adds the package can be released, with each call and many kinds of tag (test/release.sh).
 - Very wide, very deep and very many values (test/large.stet).
 - That calls stay quick on a very deep value, that finding a loan does among very many, and that a join doesn't visit parts that aren't expanded (test/growth.stet).
 

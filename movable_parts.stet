@@ -7,9 +7,7 @@ pub module
 
 part listing, merging, points, refusal, terms, proofs/listing, proofs/merging, proofs/points
 
-must only panic explicitly
-
-import ./core/marks { Marks, includes, overlap }
+import ./marks { Marks, includes, overlap }
 import ./core/shape {
   Parts, extended_to_solid, forks_in_order, has_parts_at, is_before, leads_earlier, leads_somewhere,
   leads_to_solid, name_text, parts_at,

@@ -1,7 +1,11 @@
 // Laws about several calls. This file is only here for its proofs, and users can't import it.
 
-import ./core/marks { overlap }
-import ./movable_parts { Mistake, Mode, Operation, PartMap, Refusal, Shape, Status }
+// This covers all the code that's called from here (see `call_the_rest`). If it were in
+// movable_parts.stet, each user's release would have to prove those guards again for its own tags.
+must only panic explicitly
+
+import ./marks { overlap }
+import ./movable_parts { JoinFailure, Mistake, Mode, Operation, PartMap, Refusal, Shape, Status }
 
 pub type Change = take | refill | lend(Mode) | return_loan(Int?) | upgrade(Int?) | remove
 
@@ -182,4 +186,13 @@ pub proof fn same_state_same_status(a: PartMap<Text>, b: PartMap<Text>, path: Li
 
   a.smallest_parts_decide_status(b, path)
   a.has_one_status(path)
+}
+
+// Makes the calls and the messages that no law above does, so that their guards are proved too.
+pub fn call_the_rest(map: PartMap<Text>, path: [Text], mode: Mode, failure: JoinFailure<Text>) {
+  _ = PartMap<Text>.new()
+  _ = Shape.of(path) catch repeated { _ = "{repeated}" }
+  _ = map.entries(path) catch mistake { _ = "{mistake}" }
+  _ = (map.has(path), map.status(path), "{failure}")
+  if map.why_not_lend(path, mode) is some(refusal) { _ = "{refusal}" }
 }

@@ -90,6 +90,7 @@ parts.remove("car")'
 write_program Int 1 "$calls"
 for name in $(sed -n 's/^pub fn PartMap\.\([a-z_]*\).*/\1/p' "$package"/*.stet); do
   grep -q "\.$name(" src/main.stet || complain "no program here calls $name"
+  grep -q "\.$name(" "$package/proved.stet" || complain "proved.stet leaves out the guards of $name"
 done
 
 # What a release has to prove can depend on which calls are left out, so each is also made alone.

@@ -1,4 +1,4 @@
-import ./shape { Shape }
+import ./core/shape { Shape }
 
 fn car() -> Parts {
   Map.of_pairs([("engine", Shape.of(["piston", "valve"])), ("radio", Shape.solid())])

@@ -2,8 +2,11 @@
 //
 // The tree has a node only where there's a mark, or on the way to one. So a whole is expanded only
 // while something marks its parts separately, and any branch that exists leads to a mark.
+//
+// A function that has a `proved require` is `internal`. If it were `pub`, each user's release would
+// have to prove that again for its own tags.
 
-import ./shape { Parts, leads_somewhere }
+import ./core/shape { Parts, leads_somewhere }
 
 pub type Marks<Mark: Owned + Copy> {
   pub readonly here: List<Mark>,
@@ -19,7 +22,7 @@ pub fn Marks.new() -> Marks<Mark> {
   Marks { here: [], parts: Map() }
 }
 
-pub fn Marks.of(take here: List<Mark>, take parts: Map<Text, Marks<Mark>>) -> Marks<Mark> {
+internal fn Marks.of(take here: List<Mark>, take parts: Map<Text, Marks<Mark>>) -> Marks<Mark> {
   proved require every _, part in parts { not part.is_empty() }
 
   Marks { here, parts }
@@ -191,7 +194,7 @@ pub fn Marks.add(edit self, path: [Text], take mark: Mark) {
 }
 
 // Removes one of the marks that are on exactly this path, and keeps the others in order.
-pub fn Marks.remove(edit self, path: [Text], index: Size) -> Mark {
+internal fn Marks.remove(edit self, path: [Text], index: Size) -> Mark {
   proved require index < @at(path).size
   claim terminates
   claim every depth: Size {
@@ -240,7 +243,7 @@ pub fn Marks.subtract(edit self, other: Marks<Mark>) {
 
 // Unmarks the part at a path and all that's in it. A mark on an ancestor moves down to that
 // ancestor's other parts. `declared` is the parts of this whole, and has to include the path.
-pub fn Marks.clear(edit self, path: [Text], declared: Parts) {
+internal fn Marks.clear(edit self, path: [Text], declared: Parts) {
   proved require leads_somewhere(declared, path)
   claim terminates
   claim every depth: Size {
