@@ -61,3 +61,15 @@ test "the demo reports a local variable that's still lent when its block ends" {
     "can't join: spare was declared (line 2) on one branch only",
   ]
 }
+
+test "the demo checks a second round if the first leaves a part with one more loan" {
+  body = ["release", "move", "assign", "borrow", "borrow"].map(verb => Text("  {verb} car.radio"))
+  var stdout = FakeStdout.new()
+  with Console = edit stdout { check_program("borrow car.radio\nloop\n" + body.join("\n")) }
+
+  output = stdout.out.utf8_lossy()
+  (first_round, later) = output.cut_text("line 2: loop, round 2\n")
+  expect not first_round.contains("error")
+  expect (try later).lines().first_where(line => line.contains("error"))
+    == "    error: can't take car.radio: car.radio was lent (line 1)"
+}
