@@ -1,5 +1,6 @@
 // Checks loops as README.md says to, by joining until a join answers no.
 
+import movable_parts { Mistake, Mode, PartMap, Refusal }
 import ./helpers { at, garage, holders, listing, outcome, why_not }
 
 test "a round that leaves a second loan of a part calls for another round" {
@@ -93,4 +94,81 @@ test "taking a part that was maybe taken is no change" {
   expect parts.status(radio) == :maybe_taken
   expect why_not(parts, "car.radio")
     == "can't take car.radio: car.radio was taken (L2), on some branches"
+}
+
+type Verb = take | refill | lend(Mode) | return_loan | upgrade
+data Statement { verb: Verb, path: List<Text> }
+
+fn run(edit parts: PartMap<Text>, statements: [Statement]) fails Refusal<Text> | Mistake {
+  for statement in statements {
+    match statement.verb {
+      :take => parts.take(statement.path, "")
+      :refill => parts.refill(statement.path)
+      :lend(mode) => parts.lend(statement.path, mode, "")
+      :return_loan => parts.return_loan(statement.path)
+      :upgrade => parts.upgrade(statement.path)
+    }
+  }
+}
+
+// Says whether README.md's loop finds nothing wrong with a body.
+fn passes_check(take parts: PartMap<Text>, body: [Statement]) -> Bool {
+  for _ in 0..20 {
+    round = parts.save()
+    run(edit parts, body) catch _ { return false }
+    has_changed = parts.join(round) catch _ { return false }
+    if not has_changed { return true }
+  }
+
+  panic("the loop didn't end")
+}
+
+// Really runs a body, round after round. Naming a loan or a missing part that's no longer there
+// doesn't count as a refusal, since a join keeps those if either branch has them.
+fn refusal_when_run(take parts: PartMap<Text>, body: [Statement]) -> Refusal<Text>? {
+  for _ in 0..6 {
+    run(edit parts, body) catch e {
+      Refusal(refusal) = e else return none
+      is_unlent = loan_count(parts, refusal.path) == 0
+      return if refusal.action is :return_loan | :upgrade and is_unlent { none } else { refusal }
+    }
+  }
+
+  none
+}
+
+fn loan_count(parts: PartMap<Text>, path: [Text]) -> Int {
+  holds = parts.holds() catch _ { panic("every map has holds") }
+  holds.count(hold => hold.path == path and hold.action is :lend(_))
+}
+
+// Calls `visit` with each list of a few statements that can be run from this map.
+fn each_program(
+  parts: PartMap<Text>,
+  done: [Statement],
+  steps_left: Int,
+  visit: fn(PartMap<Text>, [Statement]),
+) {
+  visit(parts, done)
+  if steps_left == 0 { return }
+  for path in [at("car"), at("car.radio")] {
+    for verb in [Verb.take, :refill, :lend(:shared), :lend(:exclusive), :return_loan, :upgrade] {
+      var next = copy parts
+      statement = Statement { verb, path }
+      run(edit next, [statement]) catch _ { continue }
+      each_program(next, copy done + [statement], steps_left - 1, visit)
+    }
+  }
+}
+
+test "every short loop ends, and only passes if no real round would be refused" {
+  set_time_limit(120s)
+  each_program(garage(), [], 2, (start, before) => {
+    // README.md says that a loop can stop early if it starts with two loans on one path.
+    is_covered = before.all(statement => loan_count(start, statement.path) < 2)
+    each_program(start, [], 5, (_, body) => {
+      missed = if passes_check(start, body) { refusal_when_run(start, body) } else { none }
+      if is_covered { expect (before, body, missed) is (_, _, none) }
+    })
+  })
 }

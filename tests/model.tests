@@ -407,8 +407,13 @@ fn run_join(edit parts: PartMap<Int>, edit model: Model, number: Int) {
   }
 
   expect failures.is_empty()
+  has_more_loans = model.paths.any(
+    path => point.loans(path).size < 2 and model.loans(path).size > point.loans(path).size
+  )
+
   model = model.joined(point)
-  expect has_changed == model.leaves([]).any(leaf => model.status(leaf) != point.status(leaf))
+  has_new_status = model.leaves([]).any(leaf => model.status(leaf) != point.status(leaf))
+  expect has_changed == (has_new_status or has_more_loans)
 }
 
 // Removes a value, and declares it again with the same shape or else a solid one.
