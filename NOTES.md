@@ -1,8 +1,7 @@
 # Notes
 
 ## Open questions about the spec
-- **May I upgrade a loan while another loan overlaps it?** We say no. The ticket names no such refusal, but the upgrade would break rule 2, and it may not end the other loan. So it's refused, as in "can't upgrade car.radio: car was lent (L3)", until the others are returned.
-- **What does a join make of a loan that's upgraded on one branch and still shared on the other?** We say that it's out once, and exclusive, since a shared one would break rule 9. Like any exclusive loan, it stops the join if the other branch has a different loan or a missing part that overlaps it.
+None.
 
 ## Rules that must always hold
 These hold whatever I upgrade, save, go back to, join or remove. A part that's maybe taken counts as missing.
@@ -19,6 +18,7 @@ These hold whatever I upgrade, save, go back to, join or remove. A part that's m
 11. An upgrade never changes which loans are out, and I can still return each by the number that I was given.
 12. An upgrade that fails changes nothing.
 13. I can release a program that imports the package, whichever calls it makes and whatever its tags are.
+14. The README's loop ends, even if every round adds a loan.
 
 ## Other rules
 - A refused return by number names that loan. Otherwise, if several operations are in the way, a refusal names an exclusive loan before a shared one, and a loan before a take. Within one kind it prefers the outermost ancestor, and the oldest loan of a path. Among descendants it may name any, but the same calls always give the same answer.

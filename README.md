@@ -60,7 +60,7 @@ A call that fails changes nothing. It fails with one of these, and both print as
 |-|-|
 | `save()` | Remembers the map's values, takes and loans as a point, and returns its number. Points count from 1, and no number is reused. |
 | `go_back(point)` | Makes the values, takes and loans what they were there. Every point stays usable, and operation numbers go on counting. |
-| `join(point)` | Makes the map stand for having come by either its present state or that point. Returns whether any smallest part's status now differs from its status at the point. |
+| `join(point)` | Makes the map stand for having come by either its present state or that point. Returns whether any smallest part's status now differs from its status at the point, or there's a path on which the point has fewer than two loans and the map, just before the join, had more than the point. Only loans on exactly that path count. |
 | `discard(point)` | Frees a point. Naming a discarded or unknown point is the mistake `unknown_point`. |
 
 ```stet
@@ -84,7 +84,7 @@ while has_changed {
 }
 ```
 
-That loop stops once no status changes, and a status doesn't say how many loans a part has. So if the body adds a shared loan to a part that was lent already, the loop can miss a refusal that only a later round would get.
+That loop ends even if every round adds a loan, because a join only counts a path's loans up to two. So a loop that starts with two or more loans on one path can stop early, and miss a refusal that only a later round would get.
 
 After a join:
 - A smallest part that's taken on both branches is taken. If it's missing on just one, or maybe taken on either, it's *maybe taken*. That counts as missing, and a refusal that blames it ends with ", on some branches".
@@ -133,7 +133,7 @@ Questions:
 Branches:
 - After a join, a part can be taken or lent exactly when it could on both branches.
 - After a join, a smallest part is missing exactly when it was on either branch, and has the status and the take given under "Branches and loops". The loans are those of either branch, each once. One that's exclusive on either is exclusive.
-- A join answers true exactly when a smallest part's status differs from the point's. One that fails gives the oldest declaration that a branch lacks, or if there's none, two operations that do clash, older first.
+- A join answers true exactly when a smallest part's status differs from the point's, or the map had more loans than the point on a path where the point has fewer than two. One that fails gives the oldest declaration that a branch lacks, or if there's none, two operations that do clash, older first.
 - Going back restores the very values, takes and loans that were saved, whatever calls came between, unless that point was discarded. So `has`, `status`, `holds` and the `why_not` questions give the answers that they gave then.
 - A point never changes until it's discarded, and no two of a map's points have the same number.
 
@@ -142,7 +142,7 @@ Shapes and storage:
 - Apart from shapes, declarations and points, the map keeps nothing for a part that has no take or loan in it.
 
 Where the proofs stop:
-- They don't say that a checker finds every error. The loop shown above can stop too soon, and it isn't proved to end.
+- They don't say that a checker finds every error. The loop shown above can stop too soon if it starts with two or more loans on one path.
 - "Exactly when it could on both branches" isn't true of returns and upgrades. After a join, a loan that one branch returned can still be upgraded or returned, and a loan from one branch can block the upgrade of a loan from the other.
 - They're about calls that return or fail, so they don't rule out a panic (see below), and they set no limit on time or memory.
 - They're only for the types of tag that this project uses: Int for every call, and Text and the demo's record for some. The rules about several calls (proved.stet), such as those on siblings, refilling a whole, repeating a refused return and the answers after going back, are for Text alone.
@@ -156,6 +156,7 @@ Where the proofs stop:
 - The wording of messages, and that different paths print differently.
 - That a join only leaves a take split if it has lost parts or its parts differ in status.
 - That `entries` gives the very same list after going back.
+- That the loop shown above ends, and that unless it starts with two or more loans on one path, it only passes a body if no real round would be refused by a take or a loan that's in its way. That's tried on every body of up to five calls on a whole and one of its parts (tests/loops.tests).
 - The demo's checker.
 - That a program which adds the package can be released, with each call and many kinds of tag (test/release.sh).
 - Very wide, very deep and very many values (test/large.stet).

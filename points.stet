@@ -66,7 +66,8 @@ pub fn PartMap.discard(edit self, number: Int) fails Mistake {
 
 // Makes the map stand for having come by either of two branches: its present state, or a point,
 // which stays as it was. Returns whether any smallest part's status now differs from its status at
-// the point, so a checker repeats a loop's body until that's false.
+// the point, or the map had more loans on a path where the point has fewer than two. A checker
+// repeats a loop's body until that's false.
 pub fn PartMap.join(edit self, number: Int) -> ignorable Bool fails JoinFailure<Tag> | Mistake {
   spec saved = (old self).point(number)
 
@@ -82,7 +83,7 @@ pub fn PartMap.join(edit self, number: Int) -> ignorable Bool fails JoinFailure<
   claim identical(@history(), (old self).history())
   claim if succeeds and saved is some(other) { @is_join_of(old self, other) }
   claim if succeeds and saved is some(other) and @paths_fit_in_lists() {
-    result == not @has_same_statuses(other, [])
+    result == (not @has_same_statuses(other, []) or (old self).has_gained_loans(other))
   }
 
   point = @points.get(number) else fail Mistake.unknown_point(number)
@@ -94,12 +95,56 @@ pub fn PartMap.join(edit self, number: Int) -> ignorable Bool fails JoinFailure<
     fail if a.number < b.number { JoinFailure.clash(a, b) } else { JoinFailure.clash(b, a) }
   }
 
+  has_more_loans = @has_more_loans_than(point)
   (taken, exclusive, shared) = @merge_holds(point)
   @taken = taken
   @exclusive = exclusive
   @shared = shared
   proof @allows_what_both_did(old self, point)
-  @cursor([]).differs_from(point.cursor([]), @values)
+  has_more_loans or @cursor([]).differs_from(point.cursor([]), @values)
+}
+
+// Says whether there's a path on which a point has fewer than two loans, and this map has more.
+fn PartMap.has_more_loans_than(self, point: PartMap<Tag>) -> Bool {
+  claim result == @has_gained_loans(point)
+
+  // A path's loans are all in one mode.
+  outnumbers(@shared, point.shared, point.exclusive)
+    or outnumbers(@exclusive, point.shared, point.exclusive)
+}
+
+// Says the same of one tree of loans, and the point's two trees for the same part.
+fn outnumbers<Tag: Owned + Copy>(
+  loans: Loans<Tag>,
+  shared: read Loans<Tag>?,
+  exclusive: read Loans<Tag>?,
+) -> Bool {
+  claim if not result {
+    every path: List<Text> { not outnumbers_at(loans, shared, exclusive, path) }
+  }
+
+  claim every depth: Size {
+    if result and loans.fits_in(depth) and depth <= 1 << 48 {
+      any path: List<Text> {
+        path.size <= depth and outnumbers_at(loans, shared, exclusive, path)
+      }
+    }
+  }
+
+  before = (shared?.here.size else 0) + (exclusive?.here.size else 0)
+  if before < 2 and loans.here.size > before { return true }
+  for name, part in loans.parts {
+    invariant every path: List<Text> {
+      if path.size > 0 and not _rest.has(path[0]) {
+        not outnumbers_at(loans, shared, exclusive, path)
+      }
+    }
+
+    proof outnumbers_in_part(loans, shared, exclusive, name)
+    if outnumbers(part, shared?.parts.get(name), exclusive?.parts.get(name)) { return true }
+  }
+
+  false
 }
 
 // Returns the takes, the exclusive loans and the shared loans that a join leaves.

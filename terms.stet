@@ -483,6 +483,19 @@ pub spec fn PartMap.has_same_statuses(self, other: PartMap<Tag>, whole: [Text]) 
   }
 }
 
+// How many loans were made on exactly this path and haven't been returned.
+pub spec fn PartMap.loan_count(self, path: [Text]) -> Int {
+  @loans_on(path, :shared).size + @loans_on(path, :exclusive).size
+}
+
+// Whether there's a path on which a point has fewer than two loans, and this map has more. Counting
+// no higher is what lets a loop end even if every round adds a loan.
+pub spec fn PartMap.has_gained_loans(self, point: PartMap<Tag>) -> Bool {
+  any path: List<Text> {
+    point.loan_count(path) < 2 and @loan_count(path) > point.loan_count(path)
+  }
+}
+
 // A proof can imagine a shape that's deeper than any list is long, though no memory could hold one.
 pub spec fn PartMap.paths_fit_in_lists(self) -> Bool {
   every path: List<Text> { extended_to_solid(@values, path).size <= 1 << 48 }

@@ -118,7 +118,7 @@ fn check_if(edit parts: PartMap<Line>, statement: Statement, following: read Sta
   parts.discard(first_branch)
 }
 
-// The body may run any number of times, so it's checked until another round changes no status.
+// The body may run any number of times, so it's checked until a join finds nothing new.
 fn check_loop(edit parts: PartMap<Line>, statement: Statement) {
   var round = 0, has_changed = true
   while has_changed {

@@ -263,3 +263,37 @@ proof fn PartMap.allows_what_both_did(self, ours: PartMap<Tag>, theirs: PartMap<
     }
   }
 }
+
+spec fn outnumbers_at<Tag: Owned + Copy>(
+  loans: Loans<Tag>,
+  shared: Loans<Tag>?,
+  exclusive: Loans<Tag>?,
+  path: [Text],
+) -> Bool {
+  before = (shared?.at(path).size else 0) + (exclusive?.at(path).size else 0)
+  before < 2 and loans.at(path).size > before
+}
+
+proof fn outnumbers_in_part<Tag: Owned + Copy>(
+  loans: Loans<Tag>,
+  shared: Loans<Tag>?,
+  exclusive: Loans<Tag>?,
+  name: Text,
+) {
+  require loans.parts.has(name) and are_names([name])
+  claim every inner: List<Text> {
+    if inner.size < 1 << 48
+        and outnumbers_at(
+          loans.parts[name],
+          shared?.parts.get(name),
+          exclusive?.parts.get(name),
+          inner,
+        ) {
+      any path: List<Text> {
+        path.size == inner.size + 1 and outnumbers_at(loans, shared, exclusive, path)
+      }
+    }
+  } by {
+    prove outnumbers_at(loans, shared, exclusive, [name] + inner)
+  }
+}

@@ -183,14 +183,14 @@ test "a loop is done when a join changes no status" {
   expect parts.status(at("car.radio")) == :maybe_taken and holders(parts) == [3]
 }
 
-test "a new loan of parts that were all lent already changes no status" {
+test "a new loan of parts that were all lent already changes no status, but still counts" {
   var parts = garage()
   parts.lend(at("car.engine"), :shared, "L2")
   parts.lend(at("car.radio"), :shared, "L3")
   start = parts.save()
   parts.lend(at("car"), :shared, "L4")
-  expect not parts.join(start)
-  expect holders(parts) == [2, 3, 4]
+  expect parts.join(start)
+  expect holders(parts) == [2, 3, 4] and listing(parts) == "car lent(shared)"
 }
 
 test "a local variable has to be removed before a join" {
