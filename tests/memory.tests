@@ -39,3 +39,76 @@ test "points don't pay for values that were removed" {
   for name in names { parts.remove(name) }
   expect cost_of_saves(edit parts, 2_000) < limit
 }
+
+// The ways in which a map can come to hold less than it did.
+type Way =
+  | refill_taken_whole
+  | refill
+  | return_shared
+  | return_exclusive
+  | return_readers
+  | upgrade_and_return
+  | join_upgrades_and_return
+  | remove
+
+// Holds `kept` parts and some others, and then lets those others go. The parts are values if
+// `whole` is empty.
+fn map_after(way: Way, whole: [Text], kept: Size, others: Size) -> PartMap<Text> {
+  names = numbered(kept + others)
+  var parts = PartMap<Text>.new(), shape = Shape.of(names)
+  for name in reverse whole { shape = Shape.nested([(name, shape)]) }
+  for name, part in shape.parts.value { parts.declare(name, part, "") }
+
+  paths = names.map(name => copy whole + [name])
+  if way is :refill_taken_whole and not whole.is_empty() {
+    parts.take(whole, "")
+  } else {
+    for path in paths {
+      match way {
+        :refill_taken_whole | :refill | :remove => parts.take(path, "")
+        :return_exclusive => parts.lend(path, :exclusive, "")
+        :return_readers => parts.lend(paths[0], :shared, "")
+        else => parts.lend(path, :shared, "")
+      }
+    }
+  }
+
+  start = parts.save()
+  if way is :upgrade_and_return | :join_upgrades_and_return {
+    for path in paths[kept..] { parts.upgrade(path) }
+  }
+
+  if way is :join_upgrades_and_return { parts.join(start) }
+  for path in paths[kept..] {
+    match way {
+      :remove if path is [name] => parts.remove(name)
+      :refill_taken_whole | :refill | :remove => parts.refill(path)
+      :return_readers => parts.return_loan(paths[0])
+      else => parts.return_loan(path)
+    }
+  }
+
+  // Values that are still declared have to be paid for, so those go too.
+  for path in paths[kept..] {
+    if path is [name] and parts.has(path) { parts.remove(name) }
+  }
+
+  parts
+}
+
+// What a point costs when it can share nothing with the one before.
+fn cost_of_new_point(take parts: PartMap<Text>) -> Int {
+  _ = parts.save()
+  sim.bytes_allocated(() => {
+    parts.declare("local", Shape.solid(), "") catch _ { panic("the name is free") }
+    _ = parts.save()
+  })
+}
+
+test "a point costs what it would in a map that never had more" {
+  set_time_limit(120s)
+  (way, kept) = (each(Way.all), each(1, 30, 300, 700))
+  whole = List<Text>.filled(each(0..3), "wall")
+  fair_cost = cost_of_new_point(map_after(way, whole, kept, 1))
+  expect cost_of_new_point(map_after(way, whole, kept, 2_000)) <= fair_cost + fair_cost / 5
+}
