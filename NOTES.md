@@ -19,6 +19,7 @@ These hold whatever I upgrade, save, go back to, join or remove. A part that's m
 12. An upgrade that fails changes nothing.
 13. I can release a program that imports the package, whichever calls it makes and whatever its tags are.
 14. The README's loop ends, even if every round adds a loan.
+15. What a point costs depends on what's in the map now, and never on what it once had.
 
 ## Other rules
 - A refused return by number names that loan. Otherwise, if several operations are in the way, a refusal names an exclusive loan before a shared one, and a loan before a take. Within one kind it prefers the outermost ancestor, and the oldest loan of a path. Among descendants it may name any, but the same calls always give the same answer.

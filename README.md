@@ -96,7 +96,7 @@ A join that fails changes nothing. Its `JoinFailure` prints as a sentence, and i
 - Otherwise `clash(older, newer)`, if a loan on one branch overlaps a missing part or a different loan on the other, unless both loans are shared.
 
 ## Costs
-A map stores only its declarations and what's taken or lent now, and a copy of those for each point. Shapes are shared, so one with 2^100 parts costs no more than its description. A take, a refill, a loan, a return, an upgrade or a `why_not` question follows one path, and takes about a microsecond in a value with 200,000 parts. `status`, `entries` and `holds` visit what's expanded. These cost more:
+A map stores only its declarations and what's taken or lent now, and a copy of those for each point. A point doesn't pay for values, takes or loans that are gone, though a hash table in it may have room for about twice those that are left. Shapes are shared, so one with 2^100 parts costs no more than its description. A take, a refill, a loan, a return, an upgrade or a `why_not` question follows one path, and takes about a microsecond in a value with 200,000 parts. `status`, `entries` and `holds` visit what's expanded. These cost more:
 - The first refill inside a taken whole also visits the siblings along its path, which takes about 15 ms if there are 200,000.
 - A return by number moves the newer loans of that same path along a list, so returning 200,000 loans of one part, oldest first, takes about 4 s. If the path has no loans, a return or an upgrade by number visits what `holds` would.
 - Comparing shapes with `==` visits every part, however much they share, and ignores the order of parts.
@@ -159,6 +159,7 @@ Where the proofs stop:
 - That the loop shown above ends, and that unless it starts with two or more loans on one path, it only passes a body if no real round would be refused by a take or a loan that's in its way. That's tried on every body of up to five calls on a whole and one of its parts (tests/loops.tests).
 - The demo's checker.
 - That a program which adds the package can be released, with each call and many kinds of tag (test/release.sh).
+- What points cost in memory (tests/memory.tests).
 - Very wide, very deep and very many values (test/large.stet).
 - That calls stay quick on a very deep value, that finding a loan does among very many, and that a join doesn't visit parts that aren't expanded (test/growth.stet).
 

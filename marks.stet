@@ -6,11 +6,13 @@
 // A function that has a `proved require` is `internal`. If it were `pub`, each user's release would
 // have to prove that again for its own tags.
 
+import ./core/peak { Peak }
 import ./core/shape { Parts, leads_somewhere }
 
 pub type Marks<Mark: Owned + Copy> {
   pub readonly here: List<Mark>,
   pub readonly parts: Map<Text, Marks<Mark>>,
+  peak: Peak = Peak.new(),
 }
   // A part that has no marks in it is always folded away.
   claim every _, part in @parts { part.here.size > 0 or part.parts.size > 0 }
@@ -208,7 +210,7 @@ internal fn Marks.remove(edit self, path: [Text], index: Size) -> Mark {
   if path.is_empty() { return @here.remove(index) }
   edit part = @parts[path[0]]
   mark = part.remove(path[1..], index)
-  if part.is_empty() { @parts.swap_remove(path[0]) }
+  if part.is_empty() { fold_away(edit @parts, edit @peak, path[0]) }
   mark
 }
 
@@ -237,7 +239,7 @@ pub fn Marks.subtract(edit self, other: Marks<Mark>) {
 
     edit part = @parts.get(name) else continue
     part.subtract(theirs)
-    if part.is_empty() { @parts.swap_remove(name) }
+    if part.is_empty() { fold_away(edit @parts, edit @peak, name) }
   }
 }
 
@@ -276,7 +278,14 @@ internal fn Marks.clear(edit self, path: [Text], declared: Parts) {
   if @is_marked() { @expand(declared) }
   edit part = @parts.get(path[0]) else return
   part.clear(path[1..], declared[path[0]].parts.value)
-  if part.is_empty() { @parts.swap_remove(path[0]) }
+  if part.is_empty() { fold_away(edit @parts, edit @peak, path[0]) }
+}
+
+// Removes the branch of a part that has no marks left.
+fn fold_away<Mark: Owned + Copy>(edit parts: Map<Text, Marks<Mark>>, edit peak: Peak, name: Text) {
+  should_shrink = peak.should_shrink_from(parts.size)
+  parts.swap_remove(name)
+  if should_shrink { parts.shrink_to_fit() }
 }
 
 // Replaces the marks on a whole with the same marks on each of its parts.

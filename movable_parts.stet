@@ -8,6 +8,7 @@ pub module
 part listing, merging, points, refusal, terms, proofs/listing, proofs/merging, proofs/points
 
 import ./marks { Marks, includes, overlap }
+import ./core/peak { Peak }
 import ./core/shape {
   Parts, extended_to_solid, forks_in_order, has_parts_at, is_before, leads_earlier, leads_somewhere,
   leads_to_solid, name_text, parts_at,
@@ -26,6 +27,7 @@ type Loans<Tag: Owned + Copy> = Marks<Frozen<Operation<Tag>>>
 pub type PartMap<Tag: Owned + Copy> {
   values: Parts,
   declarations: Map<Text, Operation<Tag>>,
+  peak: Peak,  // This is for both of those, which have the same names.
   // Each kind of hold has its own tree, so that a search for one kind never has to pass the others.
   taken: Takes<Tag>,
   exclusive: Loans<Tag>,
@@ -99,6 +101,7 @@ pub fn PartMap.new() -> PartMap<Tag> {
   PartMap {
     values: Map(),
     declarations: Map(),
+    peak: Peak.new(),
     taken: Marks.new(),
     exclusive: Marks.new(),
     shared: Marks.new(),
@@ -173,8 +176,13 @@ pub fn PartMap.remove(edit self, name: Text) fails Refusal<Tag> | Mistake {
 
   @check(:remove, [name])
   @taken.clear([name], @values)
+  should_shrink = @peak.should_shrink_from(@values.size)
   @declarations.swap_remove(name)
   @values.retain((other, _) => other != name)  // The others have to keep their order.
+  if should_shrink {
+    @declarations.shrink_to_fit()
+    @values.shrink_to_fit()
+  }
 }
 
 // Takes a part, and all that's in it. It's refused if any of that is missing or lent.

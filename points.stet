@@ -19,6 +19,7 @@ pub fn PartMap.save(edit self) -> Int {
   @points[@last_point] = PartMap {
     values: @values,
     declarations: @declarations,
+    peak: @peak,
     taken: @taken,
     exclusive: @exclusive,
     shared: @shared,
@@ -44,6 +45,7 @@ pub fn PartMap.go_back(edit self, number: Int) fails Mistake {
   point = @points.get(number) else fail Mistake.unknown_point(number)
   @values = point.values
   @declarations = point.declarations
+  @peak = point.peak
   @taken = point.taken
   @exclusive = point.exclusive
   @shared = point.shared

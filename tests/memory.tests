@@ -98,6 +98,8 @@ fn map_after(way: Way, whole: [Text], kept: Size, others: Size) -> PartMap<Text>
 
 // What a point costs when it can share nothing with the one before.
 fn cost_of_new_point(take parts: PartMap<Text>) -> Int {
+  // A map that's just been shrunk has to grow for its next value, which isn't a point's cost.
+  parts.declare("spare", Shape.solid(), "")
   _ = parts.save()
   sim.bytes_allocated(() => {
     parts.declare("local", Shape.solid(), "") catch _ { panic("the name is free") }
