@@ -1,6 +1,6 @@
 // Measures what points cost, by the bytes that saving asks the heap for.
 
-import movable_parts { PartMap, Shape }
+import movable_parts { Entry, PartMap, Shape }
 import sim
 import ./helpers { garage }
 
@@ -113,4 +113,23 @@ test "a point costs what it would in a map that never had more" {
   whole = List<Text>.filled(each(0..3), "wall")
   fair_cost = cost_of_new_point(map_after(way, whole, kept, 1))
   expect cost_of_new_point(map_after(way, whole, kept, 2_000)) <= fair_cost + fair_cost / 5
+}
+
+test "points with no declaration or removal between them pay for the declarations once" {
+  set_time_limit(120s)
+  names = numbered(2_000)
+  var parts = PartMap<Text>.new()
+  for name in names { parts.declare(name, Shape.solid(), "") }
+  cost = sim.bytes_allocated(
+    () => for name in names {
+      parts.take([name], "")
+      _ = parts.save()
+      parts.refill([name])
+    }
+  )
+
+  expect cost < limit
+  parts.go_back(7)
+  expect parts.entries().filter(entry => entry.status != :present)
+    == [Entry { path: [names[6]], status: :taken }]
 }
