@@ -1,8 +1,8 @@
 // Measures what points cost, by the bytes that saving asks the heap for.
 
-import movable_parts { Entry, PartMap, Shape }
+import movable_parts { Entry, Mode, PartMap, Shape }
 import sim
-import ./helpers { garage }
+import ./helpers { at, garage }
 
 const limit = 50_000_000
 
@@ -132,4 +132,53 @@ test "points with no declaration or removal between them pay for the declaration
   parts.go_back(7)
   expect parts.entries().filter(entry => entry.status != :present)
     == [Entry { path: [names[6]], status: :taken }]
+}
+
+// Every call that leaves the values as they are. A number picks one of the points so far.
+type Call =
+  | take
+  | refill
+  | lend(Mode)
+  | upgrade
+  | return_loan
+  | go_back(u8)
+  | join(u8)
+  | discard(u8)
+  | refused_declaration
+  | refused_removal
+
+fn make_call(edit parts: PartMap<Text>, call: Call, last_point: Int) {
+  radio = at("car.radio")
+  {
+    match call {
+      :take => parts.take(radio, "")
+      :refill => parts.refill(radio)
+      :lend(mode) => parts.lend(radio, mode, "")
+      :upgrade => parts.upgrade(radio)
+      :return_loan => parts.return_loan(radio)
+      :go_back(pick) => parts.go_back(Int(pick) % last_point + 1)
+      :join(pick) => parts.join(Int(pick) % last_point + 1)
+      :discard(pick) => parts.discard(Int(pick) % last_point + 1)
+      :refused_declaration => parts.declare("car", Shape.solid(), "")
+      :refused_removal => parts.remove(if parts.status(radio) is :lent(_) { "car" } else { "bus" })
+    }
+  } catch _ {}
+}
+
+fn cost_of_saving_after_each(calls: [Call], other_values: Size) -> Int {
+  var parts = garage()
+  for name in numbered(other_values) { parts.declare(name, Shape.solid(), "") }
+  var last_point = parts.save()
+  sim.bytes_allocated(
+    () => for call in calls {
+      make_call(edit parts, call, last_point)
+      last_point = parts.save()
+    }
+  )
+}
+
+test "once they're saved, values that stay declared add nothing to later points" (
+  calls: List<Call>,
+) {
+  expect cost_of_saving_after_each(calls, 100) == cost_of_saving_after_each(calls, 0)
 }
