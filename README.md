@@ -96,12 +96,12 @@ A join that fails changes nothing. Its `JoinFailure` prints as a sentence, and i
 - Otherwise `clash(older, newer)`, if a loan on one branch overlaps a missing part or a different loan on the other, unless both loans are shared.
 
 ## Costs
-A map stores only its declarations and what's taken or lent now, and a copy of those for each point. A point doesn't pay for values, takes or loans that are gone, though a hash table in it may have room for about twice those that are left. Shapes are shared, so one with 2^100 parts costs no more than its description. A take, a refill, a loan, a return, an upgrade or a `why_not` question follows one path, and takes about a microsecond in a value with 200,000 parts. `status`, `entries` and `holds` visit what's expanded. These cost more:
+A map stores only its declarations and what's taken or lent now, and a copy of those for each point. Points with no declaration or removal between them share one copy of the declarations, which the map keeps until the next one. A point doesn't pay for values, takes or loans that are gone, though a hash table in it may have room for about twice those that are left. Shapes are shared, so one with 2^100 parts costs no more than its description. A take, a refill, a loan, a return, an upgrade or a `why_not` question follows one path, and takes about a microsecond in a value with 200,000 parts. `status`, `entries` and `holds` visit what's expanded. These cost more:
 - The first refill inside a taken whole also visits the siblings along its path, which takes about 15 ms if there are 200,000.
 - A return by number moves the newer loans of that same path along a list, so returning 200,000 loans of one part, oldest first, takes about 4 s. If the path has no loans, a return or an upgrade by number visits what `holds` would.
 - Comparing shapes with `==` visits every part, however much they share, and ignores the order of parts.
 
-`save`, `go_back`, `discard`, `join` and `remove` take time in step with the number of values and what's expanded, and never with a shape's full size. A join also follows the path of each hold. If it splits a take, it visits the siblings along the way, as a refill does.
+`save`, `go_back`, `discard`, `join` and `remove` take time in step with what's expanded and at most the number of values, and never with a shape's full size. `go_back` doesn't copy the declarations, so the first declaration or removal after it does. A join also follows the path of each hold. If it splits a take, it visits the siblings along the way, as a refill does.
 
 The calls recurse once for each level of a shape. In a native program 100,000 levels work, and 200,000 run out of stack, which is a panic. A join can run out at 150,000. A browser's stack is far smaller.
 

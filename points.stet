@@ -14,12 +14,12 @@ pub fn PartMap.save(edit self) -> Int {
 
   claim @has_same_state(old self) and identical(@history(), (old self).history())
 
-  // Each field is named, since `..self` would first copy all of the other points.
   @last_point += 1
+  declared = @declared.snapshot()
+
+  // Each field is named, since `..self` would first copy all of the other points.
   @points[@last_point] = PartMap {
-    values: @values,
-    declarations: @declarations,
-    peak: @peak,
+    declared,
     taken: @taken,
     exclusive: @exclusive,
     shared: @shared,
@@ -43,9 +43,7 @@ pub fn PartMap.go_back(edit self, number: Int) fails Mistake {
   claim identical(@history(), (old self).history())
 
   point = @points.get(number) else fail Mistake.unknown_point(number)
-  @values = point.values
-  @declarations = point.declarations
-  @peak = point.peak
+  @declared = point.declared
   @taken = point.taken
   @exclusive = point.exclusive
   @shared = point.shared
@@ -81,7 +79,7 @@ pub fn PartMap.join(edit self, number: Int) -> ignorable Bool fails JoinFailure<
   }
 
   claim if fails { identical(self, old self) }
-  claim @has_same_values(old self) and identical(@declarations, old @declarations)
+  claim @has_same_values(old self) and identical(@declarations(), (old self).declarations())
   claim identical(@history(), (old self).history())
   claim if succeeds and saved is some(other) { @is_join_of(old self, other) }
   claim if succeeds and saved is some(other) and @paths_fit_in_lists() {
@@ -103,7 +101,7 @@ pub fn PartMap.join(edit self, number: Int) -> ignorable Bool fails JoinFailure<
   @exclusive = exclusive
   @shared = shared
   proof @allows_what_both_did(old self, point)
-  has_more_loans or @cursor([]).differs_from(point.cursor([]), @values)
+  has_more_loans or @cursor([]).differs_from(point.cursor([]), @values())
 }
 
 // Says whether there's a path on which a point has fewer than two loans, and this map has more.
@@ -158,7 +156,7 @@ fn PartMap.merge_holds(self, other: PartMap<Tag>) -> (Takes<Tag>, Loans<Tag>, Lo
     @takes_can_be_merged(other)
   }
 
-  taken = merge_takes(@taken, other.taken, @values, 0, proof_only([]), @past)
+  taken = merge_takes(@taken, other.taken, @values(), 0, proof_only([]), @past)
   exclusive = merge_loans(@exclusive, other.exclusive)
   var shared = merge_loans(@shared, other.shared)
   spec ever_shared = shared
@@ -171,8 +169,8 @@ fn PartMap.merge_holds(self, other: PartMap<Tag>) -> (Takes<Tag>, Loans<Tag>, Lo
     @merged_loans_are_loans(other, ever_shared, :shared)
     @upgrades_are_merged(other, exclusive, ever_shared, shared)
     @merged_holds_are_apart(other, taken, exclusive, ever_shared, shared)
-    prove every path: List<Text> { is_sound_at(taken, @values, [], @past, path) } by {
-      takes_by_path(taken, @values, [], @past, path)
+    prove every path: List<Text> { is_sound_at(taken, @values(), [], @past, path) } by {
+      takes_by_path(taken, @values(), [], @past, path)
     }
   }
 
@@ -190,7 +188,9 @@ fn PartMap.find_unshared_declaration(self, other: PartMap<Tag>) -> Operation<Tag
 }
 
 fn PartMap.declarations_not_in(self, other: PartMap<Tag>) -> List<Operation<Tag>> {
-  @declarations.filter((name, ours) => other.declarations.get(name)?.number != ours.number).values()
+  @declarations()
+    .filter((name, ours) => other.declarations().get(name)?.number != ours.number)
+    .values()
 }
 
 // Returns a loan that another branch doesn't have and would refuse, with the cause of that refusal.

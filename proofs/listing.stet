@@ -9,7 +9,8 @@ spec fn are_names(path: [Text]) -> Bool {
 
 // Whether these are the parts of the cursor's part.
 spec fn Cursor.has_parts(self, parts: Parts) -> Bool {
-  has_parts_at(@map.values, @path, parts) and if @map.paths_fit_in_lists() { @path.size <= 1 << 48 }
+  has_parts_at(@map.values(), @path, parts)
+    and if @map.paths_fit_in_lists() { @path.size <= 1 << 48 }
 }
 
 // Whether a trail, which has its innermost name first, leads down through declared parts.
@@ -26,10 +27,10 @@ spec fn PartMap.is_mixed_along(self, whole: [Text], trail: [Text]) -> Bool {
 
 proof fn Cursor.leads_to_part(self, parts: Parts, name: Text) {
   require @has_parts(parts) and parts.has(name)
-  claim has_parts_at(@map.values, @path + [name], parts[name].parts.value)
+  claim has_parts_at(@map.values(), @path + [name], parts[name].parts.value)
   claim if @map.paths_fit_in_lists() { @path.size < 1 << 48 }
 
-  shape.leads_to_part(@map.values, @path, parts, name)
+  shape.leads_to_part(@map.values(), @path, parts, name)
 }
 
 // Whether a whole's smallest parts can't all have any status but this one.
@@ -45,7 +46,7 @@ proof fn PartMap.part_limits_whole(self, whole: [Text], part: [Text], status: St
     @is_only(whole, status)
   }
 
-  spec smallest = extended_to_solid(@values, part)
+  spec smallest = extended_to_solid(@values(), part)
   prove @is_solid(smallest) and whole.is_prefix_of(smallest)
 }
 
@@ -59,7 +60,7 @@ proof fn Cursor.parts_have_the_smallest(self, parts: Parts) {
         and (@path + [smallest[@path.size]]).is_prefix_of(smallest)
     }
   } by {
-    shape.leads_through_part(@map.values, @path, parts, smallest)
+    shape.leads_through_part(@map.values(), @path, parts, smallest)
   }
 }
 
@@ -143,7 +144,7 @@ proof fn PartMap.smallest_loans_decide(self, whole: [Text], mode: Mode) {
       }
     }
   } by {
-    spec smallest = extended_to_solid(@values, if lent.size < whole.size { whole } else { lent })
+    spec smallest = extended_to_solid(@values(), if lent.size < whole.size { whole } else { lent })
     loans.covers_inside(lent, smallest)
     prove whole.is_prefix_of(smallest) and @is_solid(smallest) and @is_lent(smallest, mode)
   }
@@ -165,7 +166,7 @@ proof fn PartMap.status_decides_use(self, whole: [Text]) {
   @smallest_loans_decide(whole, :shared)
   @smallest_loans_decide(whole, :exclusive)
   if @is_all(whole, :present) or @is_all(whole, :lent(:shared)) { @smallest_parts_decide(whole) }
-  prove @is_solid(extended_to_solid(@values, whole))
+  prove @is_solid(extended_to_solid(@values(), whole))
 }
 
 // Entries that list each of a whole's parts list the whole.
@@ -214,7 +215,7 @@ proof fn Cursor.compares_part_by_part(self, other: Cursor<Tag>, parts: Parts) {
     @leads_to_part(parts, name)
     @unexpanded_part_is_alike(name)
     other.unexpanded_part_is_alike(name)
-    spec smallest = extended_to_solid(@map.values, @path + [name])
+    spec smallest = extended_to_solid(@map.values(), @path + [name])
     prove smallest.size <= 1 << 48
       and are_names(smallest)
       and (@path + [name]).is_prefix_of(smallest)
@@ -233,7 +234,7 @@ proof fn Cursor.compares_part_by_part(self, other: Cursor<Tag>, parts: Parts) {
     prove every inner: List<Text> {
       if @path.is_prefix_of(inner) and @map.is_solid(inner) { inner == @path }
     } by {
-      if inner.size > @path.size { shape.leads_through_part(@map.values, @path, parts, inner) }
+      if inner.size > @path.size { shape.leads_through_part(@map.values(), @path, parts, inner) }
     }
 
     prove if @path.is_empty() {

@@ -18,7 +18,7 @@ proof fn PartMap.clear_is_complete(self, path: [Text]) {
 }
 
 spec fn PartMap.has_same_shapes(self, other: PartMap<Tag>) -> Bool {
-  every name: Text { identical(@values.get(name), other.values.get(name)) }
+  every name: Text { identical(@values().get(name), other.values().get(name)) }
 }
 
 proof fn PartMap.shapes_decide_paths(self, other: PartMap<Tag>) {
@@ -29,9 +29,9 @@ proof fn PartMap.shapes_decide_paths(self, other: PartMap<Tag>) {
 // The takes of a map or its point are what `merge_takes` asks for.
 proof fn PartMap.takes_can_be_merged(self, branch: PartMap<Tag>) {
   require @has_same_shapes(branch) and branch.past.is_prefix_of(@past)
-  claim are_sound(branch.taken, @values, [], @past)
+  claim are_sound(branch.taken, @values(), [], @past)
 
-  takes_by_level(branch.taken, @values, [], @past, 1 << 48)
+  takes_by_level(branch.taken, @values(), [], @past, 1 << 48)
 }
 
 // Nothing is missing on this branch from a part that's lent on either.
@@ -192,7 +192,7 @@ proof fn PartMap.merged_holds_are_apart(
   shared: Loans<Tag>,
 ) {
   require @admits_loans_of(other) and other.admits_loans_of(self)
-  require is_merge(taken, @taken, other.taken, @values)
+  require is_merge(taken, @taken, other.taken, @values())
   require every path: List<Text> {
     @are_loans_of_either(other, exclusive.at(path), path, :exclusive)
   }
@@ -231,7 +231,7 @@ proof fn PartMap.merged_holds_are_apart(
 
 proof fn PartMap.allows_what_both_did(self, ours: PartMap<Tag>, theirs: PartMap<Tag>) {
   require @has_same_values(ours) and @has_same_shapes(theirs)
-  require is_merge(@taken, ours.taken, theirs.taken, @values)
+  require is_merge(@taken, ours.taken, theirs.taken, @values())
   require every path: List<Text> {
     ours.are_joined_loans(theirs, path, @exclusive.at(path), @shared.at(path))
   }

@@ -2,6 +2,7 @@
 // time that its map took to build, so the machine's speed doesn't matter.
 
 import movable_parts { Action, PartMap, Shape }
+import tasks
 
 data Sample { title: Text, parts: PartMap<Int>, build_time: Duration }
 
@@ -134,7 +135,26 @@ fn time_loan_search(count: Size) {
   })
 }
 
+fn declare_values(edit parts: PartMap<Int>, count: Size) {
+  for index in 0..count { parts.declare("{index}", Shape.solid(), 0) }
+}
+
+// An isolated task copies a Frozen each time that it's edited, as JavaScript does.
+fn time_isolated_declarations(count: Size) {
+  start = Clock.monotonic()
+  var parts = PartMap<Int>.new()
+  declare_values(edit parts, count)
+
+  sample = Sample { title: "many values", parts, build_time: Clock.monotonic() - start }
+  insist_quick(sample, "declaring them in a task", (edit _) => tasks.isolated(() => {
+    var map = PartMap<Int>.new()
+    map.go_back(map.save())
+    declare_values(edit map, count)
+  }))
+}
+
 fn main() {
+  time_isolated_declarations(20_000)
   time_loan_search(30_000)
   time_unexpanded_joins(200_000)
   time_reports(brooms(1_000, 100_000))
