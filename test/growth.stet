@@ -1,7 +1,7 @@
 // Checks that a call's time doesn't grow much faster than its input. Each call is compared with the
 // time that its map took to build, so the machine's speed doesn't matter.
 
-import movable_parts { Action, PartMap, Shape }
+import movable_parts { Action, PartMap, Shape, Status }
 import tasks
 
 data Sample { title: Text, parts: PartMap<Int>, build_time: Duration }
@@ -153,7 +153,43 @@ fn time_isolated_declarations(count: Size) {
   }))
 }
 
+// Takes each part in order, and asks for the whole's status. Then it lends one part at a time.
+fn time_wide_status(width: Size) {
+  names = List.filled_by(width, index => Text("{index}"))
+  var parts = PartMap<Int>.new()
+  parts.declare("wall", Shape.of(names), 0)
+
+  start = Clock.monotonic()
+  var asked = copy parts
+  for name in names {
+    asked.take(["wall", name], 0)
+    if asked.why_not_take(["wall"]) is none { panic("the wall isn't whole") }
+  }
+
+  sample = Sample { title: "a wide value", parts, build_time: Clock.monotonic() - start }
+  insist_quick(sample, "status after each take", (edit map) => {
+    for index, name in names {
+      map.take(["wall", name], 0)
+      insist_status(map, ["wall"], if index + 1 < width { :mixed } else { :taken })
+    }
+  })
+
+  insist_quick(sample, "status during each loan", (edit map) => {
+    for name in names {
+      map.lend(["wall", name], :shared, 0)
+      insist_status(map, ["wall"], :mixed)
+      map.return_loan(["wall", name])
+    }
+  })
+}
+
+fn insist_status(parts: PartMap<Int>, path: [Text], expected: Status) {
+  status = parts.status(path) catch _ { panic("the path is declared") }
+  if status != expected { panic("{path} is {status}, and should be {expected}") }
+}
+
 fn main() {
+  time_wide_status(40_000)
   time_isolated_declarations(20_000)
   time_loan_search(30_000)
   time_unexpanded_joins(200_000)
