@@ -1,7 +1,7 @@
 // Checks that a call's time doesn't grow much faster than its input. Each call is compared with the
 // time that its map took to build, so the machine's speed doesn't matter.
 
-import movable_parts { Action, PartMap, Shape, Status }
+import movable_parts { Action, Mistake, PartMap, Shape, Status }
 import tasks
 
 data Sample { title: Text, parts: PartMap<Int>, build_time: Duration }
@@ -188,7 +188,64 @@ fn insist_status(parts: PartMap<Int>, path: [Text], expected: Status) {
   if status != expected { panic("{path} is {status}, and should be {expected}") }
 }
 
+// Holds these parts in groups, and frees each group in reverse, with a question after each call.
+fn hold_and_free(
+  edit parts: PartMap<Int>,
+  action: Action,
+  paths: [List<Text>],
+  group_size: Size,
+  ask: fn(PartMap<Int>) fails Mistake,
+) {
+  require group_size > 0
+
+  for group in paths.chunks(group_size) {
+    for path in group {
+      hold(edit parts, action, path)
+      ask(parts)
+    }
+
+    for path in reverse group {
+      if action is :take { parts.refill(path) } else { parts.return_loan(path) }
+      ask(parts)
+    }
+  }
+}
+
+// However a wide whole comes to be partly held, its status is about as quick as a refusal. So is
+// that of a whole around it.
+fn time_status_against_refusals(width: Size, action: Action, inner: [Text]) {
+  brick = Shape.of(["front", "back"])
+  wall = Shape.nested(List.filled_by(width, index => (Text("{index}"), brick)))
+  var parts = PartMap<Int>.new()
+  parts.declare("house", Shape.nested([("wall", wall), ("door", Shape.solid())]), 0)
+  hold(edit parts, action, ["house", "door"])
+
+  forward = List.filled_by(width, index => [Text("house"), "wall", "{index}"] + inner)
+  for (paths, group_size) in [(forward, width), (forward.reversed(), width), (forward, 1)] {
+    for depth in [1, 2] {
+      whole = [Text("house"), "wall"].first_items(depth)
+      start = Clock.monotonic()
+      hold_and_free(edit parts, action, paths, group_size, map => { _ = map.why_not_take(whole) })
+
+      sample = Sample {
+        title: "a house after each {action}",
+        parts: copy parts,
+        build_time: Clock.monotonic() - start,
+      }
+
+      insist_quick(sample, "the status of {whole}", (edit map) => {
+        hold_and_free(edit map, action, paths, group_size, now => { _ = now.status(whole) })
+      })
+    }
+  }
+}
+
 fn main() {
+  for action in [Action.take, :lend(:shared), :lend(:exclusive)] {
+    time_status_against_refusals(10_000, action, [])
+    time_status_against_refusals(10_000, action, ["back"])
+  }
+
   time_wide_status(40_000)
   time_isolated_declarations(20_000)
   time_loan_search(30_000)
