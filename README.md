@@ -96,7 +96,7 @@ A join that fails changes nothing. Its `JoinFailure` prints as a sentence, and i
 - Otherwise `clash(older, newer)`, if a loan on one branch overlaps a missing part or a different loan on the other, unless both loans are shared.
 
 ## Costs
-A map stores only its declarations and what's taken or lent now, and a copy of those for each point. Points with no declaration or removal between them share one copy of the declarations, which the map keeps until the next one. A point doesn't pay for values, takes or loans that are gone, though a hash table in it may have room for about twice those that are left. Shapes are shared, so one with 2^100 parts costs no more than its description. A take, a refill, a loan, a return, an upgrade or a `why_not` question follows one path, and takes about a microsecond in a value with 200,000 parts. `status`, `entries` and `holds` visit what's expanded. These cost more:
+A map stores only its declarations and what's taken or lent now, and a copy of those for each point. Points with no declaration or removal between them share one copy of the declarations, which the map keeps until the next one. A point doesn't pay for values, takes or loans that are gone, though a hash table in it may have room for about twice those that are left. Shapes are shared, so one with 2^100 parts costs no more than its description. A take, a refill, a loan, a return, an upgrade or a `why_not` question follows one path, and takes about a microsecond in a value with 200,000 parts. So does `status`, if there are takes in some of the whole's parts but not in all, or likewise shared or exclusive loans. Otherwise it visits what's expanded until two parts differ, and `entries` and `holds` visit what's expanded. These cost more:
 - The first refill inside a taken whole also visits the siblings along its path, which takes about 15 ms if there are 200,000.
 - A return by number moves the newer loans of that same path along a list, so returning 200,000 loans of one part, oldest first, takes about 4 s. If the path has no loans, a return or an upgrade by number visits what `holds` would.
 - Comparing shapes with `==` visits every part, however much they share, and ignores the order of parts.
@@ -161,6 +161,6 @@ Where the proofs stop:
 - That a program which adds the package can be released, with each call and many kinds of tag (test/release.sh).
 - What points cost in memory (tests/memory.tests).
 - Very wide, very deep and very many values (test/large.stet).
-- That calls stay quick on a very deep value, that finding a loan does among very many, and that a join doesn't visit parts that aren't expanded (test/growth.stet).
+- That calls stay quick on a very deep value, that finding a loan does among very many, that `status` does on a wide whole that's partly held, and that a join doesn't visit parts that aren't expanded (test/growth.stet).
 
 Besides the proofs, the map's calls are compared with a plain model, on generated shapes and steps, on every run of four steps on a small value, and on every join of two branches of two steps, including those that upgrade an earlier loan (tests/model.tests).

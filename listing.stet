@@ -196,6 +196,14 @@ fn Cursor.status(self, parts: Parts, edit trail: List<Text>) -> Status {
   if @held_status() is some(status) { return status }
   if @taken is none and @exclusive is none and @shared is none { return :present }
 
+  // One kind of hold is in some of the parts but not in all, so there's no need to find which.
+  if skips_a_part(@taken, parts)
+      or skips_a_part(@exclusive, parts)
+      or skips_a_part(@shared, parts) {
+    proof if @map.paths_fit_in_lists() { @skipped_part_differs(parts) }
+    return :mixed
+  }
+
   var agreed: Status? = none
   for name, shape in parts {
     invariant if agreed is some(so_far) and @map.paths_fit_in_lists() {
@@ -219,6 +227,11 @@ fn Cursor.status(self, parts: Parts, edit trail: List<Text>) -> Status {
 
   proof if agreed is some(all) { @parts_decide(parts, all) }
   agreed else panic("a hold below a part is on one of its declared parts")
+}
+
+// Says whether there's a tree for a whole, and it has fewer branches than the whole has parts.
+fn skips_a_part<Mark: Owned + Copy>(tree: read Marks<Mark>?, parts: Parts) -> Bool {
+  tree is some(marks) and marks.parts.size < parts.size
 }
 
 // Adds the entries of the cursor's part, which is at `path` and has these parts. `known` is what's

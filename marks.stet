@@ -410,6 +410,14 @@ pub proof fn Marks.enters_in_turn(self, path: [Text], name: Text) {
   if path.size > 0 and @parts.get(path[0]) is some(part) { part.enters_in_turn(path[1..], name) }
 }
 
+// Any branch that exists leads to a mark.
+pub proof fn Marks.has_marks_within(self, path: [Text]) {
+  require path.size > 0 or not @is_empty()
+  claim @within(path) is none or not @is_clear(path)
+
+  if path.size > 0 and @parts.get(path[0]) is some(part) { part.has_marks_within(path[1..]) }
+}
+
 // Where the tree has no branch, nothing is covered.
 pub proof fn Marks.covers_nothing_past_its_end(self, outer: [Text], inner: [Text]) {
   require outer.is_prefix_of(inner)

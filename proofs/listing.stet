@@ -108,6 +108,73 @@ proof fn Cursor.tells_status_where_it_ends(self) {
   }
 }
 
+// A whole that nothing holds as one is mixed if one of its trees has no branch for some part.
+proof fn Cursor.skipped_part_differs(self, parts: Parts) {
+  require @has_parts(parts) and @path.size > 0 and @map.paths_fit_in_lists()
+  require @map.status_of_solid(@path) is :present
+  require skips_a_part(@taken, parts)
+    or skips_a_part(@exclusive, parts)
+    or skips_a_part(@shared, parts)
+  claim @map.is_mixed(@path)
+
+  if skips_a_part(@taken, parts) { @map.covers_just_some(@map.taken, @path, parts) }
+  if skips_a_part(@exclusive, parts) { @map.covers_just_some(@map.exclusive, @path, parts) }
+  if skips_a_part(@shared, parts) { @map.covers_just_some(@map.shared, @path, parts) }
+
+  // So whether a tree covers a smallest part can be told from its status.
+  prove every smallest: List<Text> {
+    @map.is_lent(smallest, :exclusive) == (@map.status_of_solid(smallest) == :lent(:exclusive))
+      and @map.is_lent(smallest, :shared) == (@map.status_of_solid(smallest) == :lent(:shared))
+  } by {
+    @map.is_held_in_one_way(smallest)
+  }
+}
+
+// Such a tree covers some of the whole's smallest parts, and not others.
+proof fn PartMap.covers_just_some<Tag: Owned + Copy, Mark: Owned + Copy>(
+  self,
+  tree: Marks<Mark>,
+  whole: [Text],
+  parts: Parts,
+) {
+  require @paths_fit_in_lists() and has_parts_at(@values(), whole, parts)
+  require 0 < whole.size <= 1 << 48 and are_names(whole)
+  require tree.fits_in(1 << 48) and tree.cover(whole) is none
+  require tree.within(whole) is some(marks) and marks.parts.size < parts.size
+  require every path: List<Text> {
+    if tree.at(path).size > 0 { @is_declared(path) }
+  }
+
+  claim any smallest: List<Text> {
+    whole.is_prefix_of(smallest) and @is_solid(smallest) and tree.cover(smallest) is not none
+  } by {
+    spec marked = tree.marked_path(whole)
+    tree.has_marks_within(whole)
+    tree.marked_path_fits(whole, 1 << 48)
+    if marked.is_prefix_of(whole) { tree.covers_inside(marked, whole) }
+    spec held = extended_to_solid(@values(), marked)
+    tree.covers_inside(marked, held)
+    prove held.size <= 1 << 48 and are_names(held)
+    prove whole.is_prefix_of(held) and @is_solid(held) and tree.cover(held) is not none
+  }
+
+  claim any smallest: List<Text> {
+    whole.is_prefix_of(smallest) and @is_solid(smallest) and tree.cover(smallest) is none
+  } by {
+    if tree.within(whole) is some(marks) and every name, _ in parts { marks.parts.has(name) } {
+      pigeonhole(parts.keys(), name => name, marks.parts.keys())
+    }
+
+    spec name = parts.keys().first_where(each => not tree.expands(whole, each)) else ""
+    prove parts.has(name) and not tree.expands(whole, name)
+    shape.leads_to_part(@values(), whole, parts, name)
+    spec skipped = extended_to_solid(@values(), whole + [name])
+    tree.covers_unexpanded_alike(whole, skipped)
+    prove skipped.size <= 1 << 48 and are_names(skipped)
+    prove whole.is_prefix_of(skipped) and @is_solid(skipped) and tree.cover(skipped) is none
+  }
+}
+
 proof fn PartMap.is_held_in_one_way(self, path: List<Text>) {
   require path.size <= 1 << 48 and are_names(path)
   claim not (@is_lent(path, :exclusive) and @is_lent(path, :shared))
