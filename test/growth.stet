@@ -2,7 +2,6 @@
 // time that its map took to build, so the machine's speed doesn't matter.
 
 import movable_parts { Action, Mistake, PartMap, Shape, Status }
-import tasks
 
 data Sample { title: Text, parts: PartMap<Int>, build_time: Duration }
 
@@ -135,24 +134,6 @@ fn time_loan_search(count: Size) {
   })
 }
 
-fn declare_values(edit parts: PartMap<Int>, count: Size) {
-  for index in 0..count { parts.declare("{index}", Shape.solid(), 0) }
-}
-
-// An isolated task copies a Frozen each time that it's edited, as JavaScript does.
-fn time_isolated_declarations(count: Size) {
-  start = Clock.monotonic()
-  var parts = PartMap<Int>.new()
-  declare_values(edit parts, count)
-
-  sample = Sample { title: "many values", parts, build_time: Clock.monotonic() - start }
-  insist_quick(sample, "declaring them in a task", (edit _) => tasks.isolated(() => {
-    var map = PartMap<Int>.new()
-    map.go_back(map.save())
-    declare_values(edit map, count)
-  }))
-}
-
 // Takes each part in order, and asks for the whole's status. Then it lends one part at a time.
 fn time_wide_status(width: Size) {
   names = List.filled_by(width, index => Text("{index}"))
@@ -247,7 +228,6 @@ fn main() {
   }
 
   time_wide_status(40_000)
-  time_isolated_declarations(20_000)
   time_loan_search(30_000)
   time_unexpanded_joins(200_000)
   time_reports(brooms(1_000, 100_000))

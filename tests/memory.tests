@@ -2,6 +2,7 @@
 
 import movable_parts { Entry, Mode, PartMap, Shape }
 import sim
+import tasks
 import ./helpers { at, garage }
 
 const limit = 50_000_000
@@ -181,4 +182,15 @@ test "once they're saved, values that stay declared add nothing to later points"
   calls: List<Call>,
 ) {
   expect cost_of_saving_after_each(calls, 100) == cost_of_saving_after_each(calls, 0)
+}
+
+fn cost_of_declaring(count: Size) -> Int {
+  var parts = PartMap<Text>.new()
+  parts.go_back(parts.save())
+  sim.bytes_allocated(() => for name in numbered(count) { parts.declare(name, Shape.solid(), "") })
+}
+
+// An isolated task copies a Frozen each time that it's edited, as JavaScript does.
+test "a declaration doesn't copy the others, even in an isolated task" {
+  expect tasks.isolated(() => cost_of_declaring(2_000)) <= 30 * cost_of_declaring(100)
 }
