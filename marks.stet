@@ -35,6 +35,13 @@ pub fn Marks.is_empty(self) -> Bool { @here.is_empty() and @parts.is_empty() }
 // Says whether the whole has a mark of its own.
 pub fn Marks.is_marked(self) -> Bool { not @here.is_empty() }
 
+// Returns the tree of the marks that are on one part or inside it, if there are any.
+pub fn Marks.branch(self, name: Text) -> read Marks<Mark>? {
+  from self
+
+  @parts.get(name)
+}
+
 // Returns the tree that describes one part, or none if nothing marks any of it. A marked whole
 // stands in for each of its parts.
 pub fn Marks.enter(self, name: Text) -> read Marks<Mark>? {

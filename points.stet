@@ -141,7 +141,7 @@ fn outnumbers<Tag: Owned + Copy>(
     }
 
     proof outnumbers_in_part(loans, shared, exclusive, name)
-    if outnumbers(part, shared?.parts.get(name), exclusive?.parts.get(name)) { return true }
+    if outnumbers(part, shared?.branch(name), exclusive?.branch(name)) { return true }
   }
 
   false
