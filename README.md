@@ -2,7 +2,7 @@
 
 A map over nested paths that tracks which parts of a structured value are present, taken or lent out, and explains why a part can't be used. It suits a checker for moves and borrows, or an editor that checks out the parts of an assembly.
 
-Add it to a program with `stet add DIR local/movable_parts`, where DIR is this folder. The package's claims are proved here, so your release doesn't have to prove them.
+Add it to a program with `stet add DIR local/movable_parts`, where DIR is this folder. The package's claims are proved here, so your release only proves them again if a claim of your own rests on them.
 
 ```stet
 import local/movable_parts { PartMap, Refusal, Shape }
@@ -145,7 +145,7 @@ Where the proofs stop:
 - They don't say that a checker finds every error. The loop shown above can stop too soon if it starts with two or more loans on one path.
 - "Exactly when it could on both branches" isn't true of returns and upgrades. After a join, a loan that one branch returned can still be upgraded or returned, and a loan from one branch can block the upgrade of a loan from the other.
 - They're about calls that return or fail, so they don't rule out a panic (see below), and they set no limit on time or memory.
-- They're only for the types of tag that this project uses: Int for every call, and Text and the demo's record for some. The rules about several calls (proved.stet), such as those on siblings, refilling a whole, repeating a refused return and the answers after going back, are for Text alone.
+- They're only for the types of tag that this project uses: Int and Text for every call, and the demo's record for some. The rules about several calls (proved.stet), such as those on siblings, refilling a whole, repeating a refused return and the answers after going back, are for Text alone.
 - Those about refilling a whole, the statuses that `status` and `entries` give, and a join's answer suppose that no shape is more than 2^48 levels deep. No memory could hold one that is.
 
 ## What's checked at run time
@@ -158,7 +158,7 @@ Where the proofs stop:
 - That `entries` gives the very same list after going back.
 - That the loop shown above ends, and that unless it starts with two or more loans on one path, it only passes a body if no real round would be refused by a take or a loan that's in its way. That's tried on every body of up to five calls on a whole and one of its parts (tests/loops.tests).
 - The demo's checker.
-- That a program which adds the package can be released, with each call and many kinds of tag (test/release.sh).
+- That a program which adds the package can be released, with each call and many kinds of tag (test/release.sh), and so can one with a claim of its own (slow/release_with_claims.sh, which is run by hand).
 - What points cost in memory (tests/memory.tests).
 - Very wide, very deep and very many values (test/large.stet).
 - That calls stay quick on a very deep value, that finding a loan does among very many, that `status` does on a wide whole that's partly held, and that a join doesn't visit parts that aren't expanded (test/growth.stet).

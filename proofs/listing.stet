@@ -154,7 +154,7 @@ proof fn PartMap.covers_just_some<Tag: Owned + Copy, Mark: Owned + Copy>(
     if marked.is_prefix_of(whole) { tree.covers_inside(marked, whole) }
     spec held = extended_to_solid(@values(), marked)
     tree.covers_inside(marked, held)
-    prove held.size <= 1 << 48 and are_names(held)
+    @has_a_smallest_part(marked)
     prove whole.is_prefix_of(held) and @is_solid(held) and tree.cover(held) is not none
   }
 
@@ -165,14 +165,32 @@ proof fn PartMap.covers_just_some<Tag: Owned + Copy, Mark: Owned + Copy>(
       pigeonhole(parts.keys(), name => name, marks.parts.keys())
     }
 
-    spec name = parts.keys().first_where(each => not tree.expands(whole, each)) else ""
-    prove parts.has(name) and not tree.expands(whole, name)
-    shape.leads_to_part(@values(), whole, parts, name)
-    spec skipped = extended_to_solid(@values(), whole + [name])
-    tree.covers_unexpanded_alike(whole, skipped)
-    prove skipped.size <= 1 << 48 and are_names(skipped)
-    prove whole.is_prefix_of(skipped) and @is_solid(skipped) and tree.cover(skipped) is none
+    prove every name, _ in parts {
+      tree.expands(whole, name) or any smallest: List<Text> {
+        whole.is_prefix_of(smallest) and @is_solid(smallest) and tree.cover(smallest) is none
+      }
+    } by {
+      shape.leads_to_part(@values(), whole, parts, name)
+      spec skipped = extended_to_solid(@values(), whole + [name])
+      @has_a_smallest_part(whole + [name])
+      tree.covers_unexpanded_alike(whole, skipped)
+      prove tree.expands(whole, name)
+        or (whole.is_prefix_of(skipped) and @is_solid(skipped) and tree.cover(skipped) is none)
+    }
   }
+}
+
+// A declared part has a smallest part in it, whose path the claims about every path reach.
+proof fn PartMap.has_a_smallest_part(self, whole: [Text]) {
+  spec smallest = extended_to_solid(@values(), whole)
+
+  require @paths_fit_in_lists()
+    and @is_declared(whole)
+    and whole.size <= 1 << 48
+    and are_names(whole)
+
+  claim smallest.size <= 1 << 48 and are_names(smallest)
+  claim whole.is_prefix_of(smallest) and @is_solid(smallest)
 }
 
 proof fn PartMap.is_held_in_one_way(self, path: List<Text>) {
@@ -283,9 +301,7 @@ proof fn Cursor.compares_part_by_part(self, other: Cursor<Tag>, parts: Parts) {
     @unexpanded_part_is_alike(name)
     other.unexpanded_part_is_alike(name)
     spec smallest = extended_to_solid(@map.values(), @path + [name])
-    prove smallest.size <= 1 << 48
-      and are_names(smallest)
-      and (@path + [name]).is_prefix_of(smallest)
+    @map.has_a_smallest_part(@path + [name])
     prove @map.is_solid(smallest)
       and (@map.status_of_solid(smallest) == other.map.status_of_solid(smallest)) == is_alike
   }

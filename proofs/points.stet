@@ -56,6 +56,7 @@ proof fn PartMap.overlaps_only_itself(
   mode: Mode,
 ) {
   require @admits_loans_of(other)
+  require lent.size <= 1 << 48 and are_names(lent) and near.size <= 1 << 48 and are_names(near)
   claim if overlap(lent, near) and @exclusive.at(lent).first() is some(ours) {
     (near == lent or other.loans_on(near, mode).is_empty())
       and every theirs in other.loans_on(near, mode) { theirs.number == ours.number }
