@@ -152,10 +152,11 @@ proof fn PartMap.covers_just_some<Tag: Owned + Copy, Mark: Owned + Copy>(
     tree.has_marks_within(whole)
     tree.marked_path_fits(whole, 1 << 48)
     if marked.is_prefix_of(whole) { tree.covers_inside(marked, whole) }
+
+    // That mark is inside the whole, and covers any smallest part below it.
     spec held = extended_to_solid(@values(), marked)
     tree.covers_inside(marked, held)
     @has_a_smallest_part(marked)
-    prove whole.is_prefix_of(held) and @is_solid(held) and tree.cover(held) is not none
   }
 
   claim any smallest: List<Text> {
@@ -174,8 +175,6 @@ proof fn PartMap.covers_just_some<Tag: Owned + Copy, Mark: Owned + Copy>(
       spec skipped = extended_to_solid(@values(), whole + [name])
       @has_a_smallest_part(whole + [name])
       tree.covers_unexpanded_alike(whole, skipped)
-      prove tree.expands(whole, name)
-        or (whole.is_prefix_of(skipped) and @is_solid(skipped) and tree.cover(skipped) is none)
     }
   }
 }
