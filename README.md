@@ -96,7 +96,7 @@ A join that fails changes nothing. Its `JoinFailure` prints as a sentence, and i
 - Otherwise `clash(older, newer)`, if a loan on one branch overlaps a missing part or a different loan on the other, unless both loans are shared.
 
 ## Costs
-A map stores only its declarations and what's taken or lent now, and a copy of those for each point. Points with no declaration or removal between them share one copy of the declarations, which the map keeps until the next one. A point doesn't pay for values, takes or loans that are gone, though a hash table in it may have room for about twice those that are left. Shapes are shared, so one with 2^100 parts costs no more than its description. A take, a refill, a loan, a return, an upgrade or a `why_not` question follows one path, and takes about a microsecond in a value with 200,000 parts. So does `status`, if there are takes in some of the whole's parts but not in all, or likewise shared or exclusive loans. Otherwise it visits what's expanded until two parts differ, and `entries` and `holds` visit what's expanded. These cost more:
+A map stores only its declarations and what's taken or lent now, and a copy of those for each point. Points with no declaration or removal between them share one copy of the declarations, which the map itself keeps until its values next change. A point doesn't pay for values, takes or loans that are gone, though a hash table in it may have room for about twice those that are left. Shapes are shared, so one with 2^100 parts costs no more than its description. A take, a refill, a loan, a return, an upgrade or a `why_not` question follows one path, and takes about a microsecond in a value with 200,000 parts. So does `status`, if one kind of hold (takes, shared loans or exclusive loans) is in some of the whole's own parts but not in all. Otherwise it visits what's expanded until it finds a difference. `entries` and `holds` visit what's expanded. These cost more:
 - The first refill inside a taken whole also visits the siblings along its path, which takes about 15 ms if there are 200,000.
 - A return by number moves the newer loans of that same path along a list, so returning 200,000 loans of one part, oldest first, takes about 4 s. If the path has no loans, a return or an upgrade by number visits what `holds` would.
 - Comparing shapes with `==` visits every part, however much they share, and ignores the order of parts.

@@ -118,6 +118,7 @@ pub fn PartMap.new() -> PartMap<Tag> {
   }
 }
 
+// This borrows the whole map, so a call that edits another field would be passed a copy.
 fn PartMap.values(self) -> read Parts { @declared.get().values }
 
 fn PartMap.declarations(self) -> read Map<Text, Operation<Tag>> { @declared.get().declarations }
