@@ -56,6 +56,40 @@ test "a copy of a map has its own points" {
   expect listing(other) == "car present" and listing(parts) == ""
 }
 
+test "points with the same values go their own ways" {
+  var parts = garage()
+  expect parts.save() == 1
+  expect parts.save() == 2
+  parts.go_back(1)
+  parts.declare("van", Shape.solid(), "L2")
+  expect parts.save() == 3
+  parts.go_back(2)
+  parts.remove("car")
+  expect parts.entries().is_empty()
+
+  parts.go_back(3)
+  expect listing(parts) == "car present, van present"
+  expect outcome(() => parts.join(1)) == "can't join: van was declared (L2) on one branch only"
+  parts.discard(1)
+  parts.go_back(2)
+  expect listing(parts) == "car present"
+}
+
+test "going back restores the order of values" {
+  var parts = garage()
+  parts.declare("van", Shape.solid(), "L2")
+  parts.declare("bus", Shape.solid(), "L3")
+  expect parts.save() == 1
+  parts.remove("car")
+  parts.declare("car", car(), "L4")
+  expect listing(parts) == "van present, bus present, car present"
+
+  parts.go_back(1)
+  expect listing(parts) == "car present, van present, bus present"
+  expect outcome(() => parts.declare("car", car(), "L5"))
+    == "can't declare car: car was declared (L1)"
+}
+
 test "an if with no else" {
   var parts = garage()
   expect parts.save() == 1
@@ -118,6 +152,18 @@ test "branches that clash" {
   parts.refill(at("car.radio"))
   expect parts.join(2)
   expect listing(parts) == "car.engine maybe_taken, car.radio lent(exclusive)"
+}
+
+test "branches that each lend one part exclusively clash" {
+  var parts = garage()
+  expect parts.save() == 1
+  parts.lend(at("car.radio"), :exclusive, "L2")
+  expect parts.save() == 2
+  parts.go_back(1)
+  parts.lend(at("car.radio"), :exclusive, "L3")
+  expect outcome(() => parts.join(2))
+    == "can't join: car.radio was lent exclusively (L2), but car.radio was lent exclusively (L3)"
+  expect holders(parts) == [3]
 }
 
 test "a take that a join makes alike all through is blamed as a whole" {

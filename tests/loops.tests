@@ -44,6 +44,19 @@ test "a loop ends even if every round adds a loan" {
   expect holders(parts) == [2, 3, 4]
 }
 
+test "a third loan is no change if the point had two" {
+  var parts = garage()
+  radio = at("car.radio")
+  for tag in ["L2", "L3"] { parts.lend(radio, :shared, tag) }
+  expect parts.save() == 1
+  for _ in 0..2 { parts.return_loan(radio) }
+  parts.take(radio, "L4")
+  parts.refill(radio)
+  for tag in ["L5", "L6", "L7"] { parts.lend(radio, :shared, tag) }
+  expect not parts.join(1)
+  expect holders(parts) == [2, 3, 5, 6, 7]
+}
+
 test "loans are counted before the join, so one that replaces another is no change" {
   var parts = garage()
   radio = at("car.radio")

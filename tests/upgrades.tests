@@ -135,3 +135,33 @@ test "an upgraded loan clashes with one that shares its part on the other branch
   expect outcome(() => parts.join(theirs))
     == "can't join: car.engine was lent exclusively (L2), but {other} was lent (L3)"
 }
+
+test "a loan that one branch returned can be upgraded after a join" {
+  var parts = garage()
+  radio = at("car.radio")
+  parts.lend(radio, :shared, "L2")
+  expect parts.save() == 1
+  parts.return_loan(radio)
+  expect not parts.join(1)
+
+  parts.upgrade(radio, 2)
+  expect parts.status(radio) == :lent(:exclusive)
+  parts.return_loan(radio, 2)
+  expect listing(parts) == "car present"
+}
+
+test "if each branch lends the same part, one's loan blocks the upgrade of the other's" {
+  var parts = garage()
+  radio = at("car.radio")
+  expect parts.save() == 1
+  parts.lend(radio, :shared, "L2")
+  expect parts.save() == 2
+  parts.go_back(1)
+  parts.lend(radio, :shared, "L3")
+  expect not parts.join(2)
+  expect outcome(() => parts.upgrade(radio)) == "can't upgrade car.radio: car.radio was lent (L2)"
+
+  parts.return_loan(radio, 2)
+  parts.upgrade(radio)
+  expect parts.holds() == [exclusive_loan(3, "car.radio")]
+}
