@@ -1,38 +1,22 @@
-// A map with one value, whose operations are tagged with line numbers.
-fn garage() -> PartMap<Int> {
-  engine = Shape.of(["piston", "valve"])
-  wheels = Shape.of(["front", "back"])
-  car = Shape.nested([("engine", engine), ("wheels", wheels), ("radio", Shape.solid())])
-  var parts = PartMap<Int>.new()
-  parts.declare("car", car, 10)
-  parts
-}
-
-fn at(dotted: Str) -> List<Text> { dotted.split('.').map(name => Text(name)) }
-
-// Returns the message that a call fails with.
-fn outcome<E: Shown>(call: fn() fails E) -> Text {
-  call() catch e { return "{e}" }
-  "ok"
-}
+import ./tests/helpers { at, garage, listing, outcome }
 
 test "a missing part blocks its ancestors and descendants, but not its siblings" {
   var parts = garage()
-  parts.take(at("car.engine"), 20)
-  expect outcome(() => parts.take(at("car"), 30)) == "can't take car: car.engine was taken (20)"
-  expect outcome(() => parts.take(at("car.engine.valve"), 30))
-    == "can't take car.engine.valve: car.engine was taken (20)"
+  parts.take(at("car.engine"), "L2")
+  expect outcome(() => parts.take(at("car"), "L3")) == "can't take car: car.engine was taken (L2)"
+  expect outcome(() => parts.take(at("car.engine.valve"), "L3"))
+    == "can't take car.engine.valve: car.engine was taken (L2)"
 
-  parts.take(at("car.radio"), 30)
+  parts.take(at("car.radio"), "L3")
 }
 
 test "a refusal holds the earlier operation" {
   var parts = garage()
-  parts.take(at("car.radio"), 20)
-  expect parts.take(at("car"), 30) fails Refusal {
+  parts.take(at("car.radio"), "L2")
+  expect parts.take(at("car"), "L3") fails Refusal {
     action: :take,
     path: ["car"],
-    cause: Operation { number: 2, action: :take, path: ["car", "radio"], tag: 20 },
+    cause: Operation { number: 2, action: :take, path: ["car", "radio"], tag: "L2" },
     held: ["car", "radio"],
     is_maybe_taken: false,
   }
@@ -40,58 +24,58 @@ test "a refusal holds the earlier operation" {
 
 test "a whole that was taken is usable once each of its parts is refilled" {
   var parts = garage()
-  parts.take(at("car"), 20)
-  for path in ["car.engine.piston", "car.wheels", "car.radio"] { parts.refill(at(path)) }
-  expect outcome(() => parts.take(at("car"), 30))
-    == "can't take car: car was taken (20), and car.engine.valve is still missing"
+  parts.take(at("car"), "L2")
+  for path in ["car.engine.piston", "car.radio"] { parts.refill(at(path)) }
+  expect outcome(() => parts.take(at("car"), "L3"))
+    == "can't take car: car was taken (L2), and car.engine.valve is still missing"
 
-  parts.refill(at("car.engine.valve"))
+  parts.refill(at(each("car.engine.valve", "car.engine")))
   expect parts.taken.is_empty()
-  parts.take(at("car"), 30)
+  parts.take(at("car"), "L3")
 }
 
 test "refilling a whole refills whichever parts were missing" {
   var parts = garage()
-  parts.take(at("car.engine.valve"), 20)
-  parts.take(at("car.wheels"), 30)
+  parts.take(at(each("car.engine", "car.engine.valve")), "L2")
+  parts.take(at("car.radio"), "L3")
   parts.refill(at("car"))
-  parts.take(at("car"), 40)
+  parts.take(at("car"), "L4")
 }
 
 test "a take that has been undone isn't blamed" {
   var parts = garage()
-  parts.take(at("car"), 20)
+  parts.take(at("car"), "L2")
   parts.refill(at("car.radio"))
-  parts.take(at("car.radio"), 30)
-  expect parts.take(at("car.radio"), 40) fails Refusal { cause: Operation { tag: 30, .. }, .. }
-  expect parts.take(at("car.wheels"), 40) fails Refusal { cause: Operation { tag: 20, .. }, .. }
+  parts.take(at("car.radio"), "L3")
+  expect parts.take(at("car.radio"), "L4") fails Refusal { cause: Operation { tag: "L3", .. }, .. }
+  expect parts.take(at("car.engine"), "L4") fails Refusal { cause: Operation { tag: "L2", .. }, .. }
 }
 
 test "a name can't be declared twice" {
   var parts = garage()
-  expect outcome(() => parts.declare("car", Shape.solid(), 20))
-    == "can't declare car: car was declared (10)"
+  expect outcome(() => parts.declare("car", Shape.solid(), "L2"))
+    == "can't declare car: car was declared (L1)"
 
   expect parts.has(at("car.radio"))
 }
 
 test "a request that makes no sense is a mistake" {
   var parts = garage()
-  expect outcome(() => parts.take([], 20)) == "a path has to start with the name of a value"
-  expect outcome(() => parts.take(at("van"), 20)) == "van isn't a declared value or part"
+  expect outcome(() => parts.take([], "L2")) == "a path has to start with the name of a value"
+  expect outcome(() => parts.take(at("van"), "L2")) == "van isn't a declared value or part"
   expect parts.refill(at("car.radio.dial")) fails Mistake.unknown_path(["car", "radio", "dial"])
   expect outcome(() => parts.refill(at("car"))) == "can't refill car: nothing in it is missing"
 }
 
 test "every call says which path is unknown, even below a part that's held" {
   var parts = garage()
-  parts.take(at("car.radio"), 20)
-  loan = parts.lend(at("car.engine"), :exclusive, 30)
+  parts.take(at("car.radio"), "L2")
+  loan = parts.lend(at("car.engine"), :exclusive, "L3")
   path = at(each("van", "radio", "car.radio.dial", "car.engine.belt"))
   expect not parts.has(path)
-  expect parts.take(path, 40) fails Mistake.unknown_path(path)
+  expect parts.take(path, "L4") fails Mistake.unknown_path(path)
   expect parts.refill(path) fails Mistake.unknown_path(path)
-  expect parts.lend(path, :shared, 40) fails Mistake.unknown_path(path)
+  expect parts.lend(path, :shared, "L4") fails Mistake.unknown_path(path)
   expect parts.return_loan(path, loan) fails Mistake.unknown_path(path)
   expect parts.why_not_take(path) fails Mistake.unknown_path(path)
   expect parts.why_not_lend(path, :shared) fails Mistake.unknown_path(path)
@@ -135,231 +119,230 @@ test "no two short paths of awkward names print alike" {
 
 test "a whole can't be taken or refilled while a part is lent" {
   var parts = garage()
-  parts.lend(at("car.engine.valve"), each(Mode.all), 20)
-  expect parts.take(at("car"), 30) fails Refusal { cause: Operation { tag: 20, .. }, .. }
-  parts.take(at("car.radio"), 30)
-  expect parts.refill(at("car")) fails Refusal { cause: Operation { tag: 20, .. }, .. }
+  parts.lend(at("car.engine.valve"), each(Mode.all), "L2")
+  expect parts.take(at("car"), "L3") fails Refusal { cause: Operation { tag: "L2", .. }, .. }
+  parts.take(at("car.radio"), "L3")
+  expect parts.refill(at("car")) fails Refusal { cause: Operation { tag: "L2", .. }, .. }
   parts.refill(at("car.radio"))
   parts.return_loan(at("car.engine.valve"))
   expect parts.shared.is_empty() and parts.exclusive.is_empty()
-  parts.take(at("car"), 40)
+  parts.take(at("car"), "L4")
 }
 
 test "loans overlap only if both are shared" {
   (first, second) = (each(Mode.all), each(Mode.all))
   var parts = garage()
-  parts.lend(at("car.engine"), first, 20)
-  parts.lend(at("car.radio"), second, 30)
+  parts.lend(at("car.engine"), first, "L2")
+  parts.lend(at("car.radio"), second, "L3")
   refusal = parts.why_not_lend(at(each("car.engine", "car.engine.valve")), second)
-  expect refusal?.cause.tag == if first is :shared and second is :shared { none } else { 20 }
+  expect refusal?.cause.tag == if first is :shared and second is :shared { none } else { "L2" }
 }
 
 test "a missing part can't be lent" {
   var parts = garage()
-  parts.take(at("car.wheels.back"), 20)
-  expect outcome(() => parts.lend(at("car.wheels"), :exclusive, 30))
-    == "can't lend car.wheels exclusively: car.wheels.back was taken (20)"
+  parts.take(at("car.engine.valve"), "L2")
+  expect outcome(() => parts.lend(at("car.engine"), :exclusive, "L3"))
+    == "can't lend car.engine exclusively: car.engine.valve was taken (L2)"
 
-  expect outcome(() => parts.lend(at("car"), :shared, 30))
-    == "can't lend car: car.wheels.back was taken (20)"
+  expect outcome(() => parts.lend(at("car"), :shared, "L3"))
+    == "can't lend car: car.engine.valve was taken (L2)"
 }
 
 test "an exclusive loan is named before a shared one, and a loan before a take" {
   var parts = garage()
-  (car, engine, wheels, radio) = (at("car"), at("car.engine"), at("car.wheels"), at("car.radio"))
+  (car, radio) = (at("car"), at("car.radio"))
+  (piston, valve) = (at("car.engine.piston"), at("car.engine.valve"))
 
   // The order of causes mustn't depend on which came first.
-  for tag in each([20, 30, 40], [40, 30, 20], [30, 40, 20]) {
+  for tag in each(["L2", "L3", "L4"], ["L4", "L3", "L2"], ["L3", "L4", "L2"]) {
     match tag {
-      20 => parts.take(engine, tag)
-      30 => parts.lend(wheels, :shared, tag)
+      "L2" => parts.take(piston, tag)
+      "L3" => parts.lend(valve, :shared, tag)
       else => parts.lend(radio, :exclusive, tag)
     }
   }
 
-  expect parts.why_not_take(car)?.cause.tag == 40
-  expect outcome(() => parts.refill(car)) == "can't refill car: car.radio was lent exclusively (40)"
+  expect parts.why_not_take(car)?.cause.tag == "L4"
+  expect outcome(() => parts.refill(car)) == "can't refill car: car.radio was lent exclusively (L4)"
   parts.return_loan(radio)
-  expect parts.why_not_take(car)?.cause.tag == 30
-  expect parts.why_not_lend(car, :shared)?.cause.tag == 20
-  parts.return_loan(wheels)
-  expect parts.why_not_take(car)?.cause.tag == 20
+  expect parts.why_not_take(car)?.cause.tag == "L3"
+  expect parts.why_not_lend(car, :shared)?.cause.tag == "L2"
+  parts.return_loan(valve)
+  expect parts.why_not_take(car)?.cause.tag == "L2"
 }
 
 test "among shared loans, the oldest on the outermost ancestor is named" {
   var parts = garage()
-  for line, path in ["car.engine.valve", "car.engine", "car", "car"] {
-    parts.lend(at(path), :shared, line)
+  for index, path in ["car.engine.valve", "car.engine", "car", "car"] {
+    parts.lend(at(path), :shared, "L{index + 2}")
   }
 
-  expect parts.why_not_take(at(each("car", "car.engine", "car.engine.valve")))?.cause.tag == 2
+  expect parts.why_not_take(at(each("car", "car.engine", "car.engine.valve")))?.cause.tag == "L4"
 }
 
 test "a take that's partly refilled ranks by the parts that it still holds" {
   var parts = garage()
-  parts.take(at("car"), 20)
-  parts.refill(at("car.engine"))
-  parts.take(at("car.engine"), 30)
+  parts.take(at("car"), "L2")
+  parts.refill(at("car.engine.piston"))
+  parts.take(at("car.engine.piston"), "L3")
   parts.refill(at("car.radio"))
   refusal = try parts.why_not_take(at("car"))
-  expect [(20, at("car.wheels")), (30, at("car.engine"))].has((refusal.cause.tag, refusal.held))
+  blamed = (refusal.cause.tag, path_text(refusal.held))
+  expect blamed is ("L2", "car.engine.valve") | ("L3", "car.engine.piston")
 }
 
 test "shared loans of one part are returned newest first, or by number" {
   var parts = garage()
   radio = at("car.radio")
-  first = parts.lend(radio, :shared, 20)
-  for line in [30, 40] { parts.lend(radio, :shared, line) }
-  expect parts.return_loan(radio, first).tag == 20
+  first = parts.lend(radio, :shared, "L2")
+  for tag in ["L3", "L4"] { parts.lend(radio, :shared, tag) }
+  expect parts.return_loan(radio, first).tag == "L2"
   expect outcome(() => parts.return_loan(radio, first))
     == "can't return car.radio: it has no loan 2"
-  expect parts.return_loan(radio).tag == 40
-  expect parts.why_not_take(radio)?.cause.tag == 30
-  expect parts.return_loan(radio).tag == 30
+  expect parts.return_loan(radio).tag == "L4"
+  expect parts.why_not_take(radio)?.cause.tag == "L3"
+  expect parts.return_loan(radio).tag == "L3"
   expect outcome(() => parts.return_loan(radio)) == "can't return car.radio: nothing in it is lent"
 }
 
 test "a wrong number doesn't end a path's only loan, and doesn't blame it" {
   var parts = garage()
   radio = at("car.radio")
-  loan = parts.lend(radio, each(Mode.all), 20)
-  sibling_loan = parts.lend(at("car.engine"), :shared, 30)
+  loan = parts.lend(radio, each(Mode.all), "L2")
+  sibling_loan = parts.lend(at("car.engine"), :shared, "L3")
   wrong = each(sibling_loan, 1, 0, -1, Int.max_value())
   expect parts.return_loan(radio, wrong) fails Mistake.unknown_loan(radio, wrong)
-  expect parts.return_loan(radio, loan).tag == 20
+  expect parts.return_loan(radio, loan).tag == "L2"
   expect parts.return_loan(radio, loan) fails Mistake.nothing_lent(radio)
 }
 
 test "a number is never used again, and only what succeeds gets one" {
   var parts = garage()
   radio = at("car.radio")
-  expect parts.lend(radio, :exclusive, 20) == 2
-  expect parts.take(radio, 30) fails Refusal { .. }
-  expect parts.declare("car", Shape.solid(), 30) fails Refusal { .. }
+  expect parts.lend(radio, :exclusive, "L2") == 2
+  expect parts.take(radio, "L3") fails Refusal { .. }
+  expect parts.declare("car", Shape.solid(), "L3") fails Refusal { .. }
   parts.return_loan(radio)
-  parts.take(radio, 40)
+  parts.take(radio, "L4")
   parts.refill(radio)
-  parts.declare("van", Shape.solid(), 50)
-  expect parts.lend(radio, :exclusive, 60) == 5
+  parts.declare("van", Shape.solid(), "L5")
+  expect parts.lend(radio, :exclusive, "L6") == 5
   expect parts.return_loan(radio, 2) fails Mistake.unknown_loan(radio, 2)
 }
 
 test "a loan is returned by the path that it was made on" {
   var parts = garage()
-  parts.lend(at("car.engine"), :exclusive, 20)
+  parts.lend(at("car.engine"), :exclusive, "L2")
   expect outcome(() => parts.return_loan(at("car.engine.valve")))
-    == "can't return car.engine.valve: car.engine was lent exclusively (20)"
+    == "can't return car.engine.valve: car.engine was lent exclusively (L2)"
 
-  expect parts.return_loan(at("car")) fails Refusal { cause: Operation { tag: 20, .. }, .. }
-  parts.take(at("car.radio"), 30)
+  expect parts.return_loan(at("car")) fails Refusal { cause: Operation { tag: "L2", .. }, .. }
+  parts.take(at("car.radio"), "L3")
   expect outcome(() => parts.return_loan(at("car.radio")))
     == "can't return car.radio: nothing in it is lent"
 }
 
 test "a return isn't blamed on a take, since refilling wouldn't help" {
   var parts = garage()
-  parts.take(at("car.radio"), 20)
+  parts.take(at("car.radio"), "L2")
   expect outcome(() => parts.return_loan(at("car"))) == "can't return car: nothing in it is lent"
 }
 
 test "a return by number isn't blamed on someone else's loan" {
   var parts = garage()
-  mine = parts.lend(at("car.radio"), :shared, 20)
-  parts.lend(at("car.engine"), :exclusive, 30)
+  mine = parts.lend(at("car.radio"), :shared, "L2")
+  parts.lend(at("car.engine"), :exclusive, "L3")
   expect outcome(() => parts.return_loan(at("car"), mine))
-    == "can't return car: car.radio was lent (20)"
+    == "can't return car: car.radio was lent (L2)"
 
   parts.return_loan(at("car.radio"), mine)
   expect parts.return_loan(at("car"), mine) fails Mistake.unknown_loan(["car"], mine)
 }
 
-fn listed(parts: PartMap<Int>) -> Text {
-  parts.entries().map(entry => "{path_text(entry.path)}={entry.status}").join(" ")
-}
-
 test "a value is expanded only where its parts differ, and folds when they agree" {
   var parts = garage()
-  expect listed(parts) == "car=present"
-  parts.take(at("car.engine.valve"), 20)
-  expect listed(parts)
-    == "car.engine.piston=present car.engine.valve=taken car.wheels=present car.radio=present"
+  expect listing(parts) == "car present"
+  parts.take(at("car.engine.valve"), "L2")
+  expect listing(parts) == "car.engine.piston present, car.engine.valve taken, car.radio present"
 
-  parts.take(at("car.engine.piston"), 30)
-  expect listed(parts) == "car.engine=taken car.wheels=present car.radio=present"
+  parts.take(at("car.engine.piston"), "L3")
+  expect listing(parts) == "car.engine taken, car.radio present"
   expect parts.status(at("car")) == :mixed and parts.status(at("car.engine")) == :taken
   parts.refill(at("car.engine"))
-  expect listed(parts) == "car=present"
+  expect listing(parts) == "car present"
 }
 
 test "parts that are listed as one keep their own causes" {
   var parts = garage()
-  parts.lend(at("car.wheels.back"), :exclusive, 20)
-  parts.lend(at("car.wheels.front"), :exclusive, 30)
-  wheels = at("car.wheels")
-  expect parts.entries(wheels) == [Entry { path: wheels, status: :lent(:exclusive) }]
-  expect parts.why_not_take(at("car.wheels.front"))?.cause.tag == 30
-  expect parts.holds(wheels).map(hold => hold.tag) == [20, 30]
+  parts.lend(at("car.engine.valve"), :exclusive, "L2")
+  parts.lend(at("car.engine.piston"), :exclusive, "L3")
+  engine = at("car.engine")
+  expect parts.entries(engine) == [Entry { path: engine, status: :lent(:exclusive) }]
+  expect parts.why_not_take(at("car.engine.piston"))?.cause.tag == "L3"
+  expect parts.holds(engine).map(hold => hold.tag) == ["L2", "L3"]
 }
 
 test "a take that still holds several parts is reported once" {
   var parts = garage()
-  parts.take(at("car"), 20)
-  parts.refill(at("car.engine.valve"))
-  parts.lend(at("car.engine.valve"), :shared, 30)
-  expect parts.holds().map(hold => hold.tag) == [20, 30]
-  expect parts.holds(at("car.wheels.back")).map(hold => hold.tag) == [20]
+  parts.take(at("car"), "L2")
+  refilled = at(each("car.engine.valve", "car.radio"))
+  parts.refill(refilled)
+  parts.lend(refilled, :shared, "L3")
+  expect parts.holds().map(hold => hold.tag) == ["L2", "L3"]
+  expect parts.holds(at("car.engine.piston")).map(hold => hold.tag) == ["L2"]
 }
 
 test "values are never folded into each other" {
-  var parts = PartMap<Int>.new()
+  var parts = PartMap<Text>.new()
   expect parts.entries().is_empty() and parts.status([]) fails Mistake.unknown_path([])
-  for name in ["van", "bike"] { parts.declare(name, Shape.solid(), 10) }
-  expect listed(parts) == "van=present bike=present"
+  for name in ["van", "bike"] { parts.declare(name, Shape.solid(), "L1") }
+  expect listing(parts) == "van present, bike present"
   expect parts.entries(["car"]) fails Mistake.unknown_path(["car"])
   expect parts.holds(["car"]) fails Mistake.unknown_path(["car"])
 }
 
 test "a value can be removed with parts missing, and its name is then free for any shape" {
   var parts = garage()
-  for name in ["van", "bus"] { parts.declare(name, Shape.solid(), 20) }
-  parts.take(at(each("car", "car.engine.valve")), 30)
+  for name in ["van", "bus"] { parts.declare(name, Shape.solid(), "L2") }
+  parts.take(at(each("car", "car.engine.valve")), "L3")
   parts.remove("car")
   expect not parts.has(at("car")) and parts.holds().is_empty()
   expect parts.remove("car") fails Mistake.unknown_path(["car"])
 
-  parts.declare("car", Shape.of(["door"]), 40)
+  parts.declare("car", Shape.of(["door"]), "L4")
   expect parts.entries().map(entry => path_text(entry.path)) == ["van", "bus", "car"]
   expect not parts.has(at("car.engine"))
-  expect parts.lend(at("car.door"), :exclusive, 50) == 6
+  expect parts.lend(at("car.door"), :exclusive, "L5") == 6
 }
 
 test "a loan stops a removal, with the usual order of causes" {
   var parts = garage()
-  parts.take(at("car.wheels"), 20)
-  parts.lend(at("car.engine"), :shared, 30)
-  parts.lend(at("car.radio"), :exclusive, 40)
+  parts.take(at("car.engine.piston"), "L2")
+  parts.lend(at("car.engine.valve"), :shared, "L3")
+  parts.lend(at("car.radio"), :exclusive, "L4")
   expect outcome(() => parts.remove("car"))
-    == "can't remove car: car.radio was lent exclusively (40)"
+    == "can't remove car: car.radio was lent exclusively (L4)"
 
   parts.return_loan(at("car.radio"))
-  expect outcome(() => parts.remove("car")) == "can't remove car: car.engine was lent (30)"
-  expect parts.holds().map(hold => hold.tag) == [20, 30]
+  expect outcome(() => parts.remove("car")) == "can't remove car: car.engine.valve was lent (L3)"
+  expect parts.holds().map(hold => hold.tag) == ["L2", "L3"]
 }
 
 test "a part that's maybe taken counts as missing, but isn't folded with one that's taken" {
   var parts = garage()
-  operation = Frozen.of(parts.next_operation(:take, at("car"), 20))
-  parts.taken.add(at("car"), Take { operation, is_maybe: true })
+  start = parts.save()
+  parts.take(at("car"), "L2")
+  parts.join(start)
   expect parts.entries() == [Entry { path: ["car"], status: :maybe_taken }]
-  expect outcome(() => parts.take(at("car.radio"), 30))
-    == "can't take car.radio: car was taken (20), on some branches"
+  expect outcome(() => parts.take(at("car.radio"), "L3"))
+    == "can't take car.radio: car was taken (L2), on some branches"
 
-  expect parts.lend(at("car"), each(Mode.all), 30) fails Refusal { is_maybe_taken: true, .. }
+  expect parts.lend(at("car"), each(Mode.all), "L3") fails Refusal { is_maybe_taken: true, .. }
 
   parts.refill(at("car.radio"))
-  parts.take(at("car.radio"), 30)
-  expect parts.entries().map(entry => entry.status) == [:maybe_taken, :maybe_taken, :taken]
-  expect parts.take(at("car.radio"), 40) fails Refusal { is_maybe_taken: false, .. }
+  parts.take(at("car.radio"), "L3")
+  expect listing(parts) == "car.engine maybe_taken, car.radio taken"
+  expect parts.take(at("car.radio"), "L4") fails Refusal { is_maybe_taken: false, .. }
 
   parts.refill(at("car"))
   expect parts.status(at("car")) == :present
