@@ -1,6 +1,7 @@
 // Runs every call on values that are very wide, very deep or very many, and prints the times.
 
 import movable_parts { PartMap, Refusal, Shape }
+import /tests/names { numbered }
 
 const width = 200_000
 const depth = 5_000
@@ -9,8 +10,6 @@ const greatest_depth = 100_000  // README.md promises this much.
 fn insist(fact: Bool, what: Str) {
   if not fact { panic("expected that {what}") }
 }
-
-fn numbered(count: Size) -> List<Text> { List.filled_by(count, index => Text("p{index}")) }
 
 fn wide_value() {
   names = numbered(width)

@@ -1,6 +1,6 @@
-// A map to start from, and short ways to read it.
+// A map to start from, and short ways to change it and to read it.
 
-import movable_parts { PartMap, Shape, path_text }
+import movable_parts { Mistake, Mode, PartMap, Refusal, Shape, path_text }
 
 pub fn car() -> Shape {
   Shape.nested([("engine", Shape.of(["piston", "valve"])), ("radio", Shape.solid())])
@@ -13,6 +13,19 @@ pub fn garage() -> PartMap<Text> {
 }
 
 pub fn at(dotted: Str) -> List<Text> { dotted.split('.').map(name => Text(name)) }
+
+// The calls that change what holds a part.
+pub type Verb = take | refill | lend(Mode) | return_loan | upgrade
+
+pub fn apply(edit parts: PartMap<Text>, verb: Verb, path: [Text]) fails Refusal<Text> | Mistake {
+  match verb {
+    :take => parts.take(path, "")
+    :refill => parts.refill(path)
+    :lend(mode) => parts.lend(path, mode, "")
+    :return_loan => parts.return_loan(path)
+    :upgrade => parts.upgrade(path)
+  }
+}
 
 // Returns the message that a call fails with.
 pub fn outcome<R, E: Shown>(call: fn() -> R fails E) -> Text {

@@ -1,7 +1,7 @@
 // Checks loops as README.md says to, by joining until a join answers no.
 
-import movable_parts { Mistake, Mode, PartMap, Refusal }
-import ./helpers { at, garage, holders, listing, outcome, why_not }
+import movable_parts { Mistake, PartMap, Refusal }
+import ./helpers { Verb, apply, at, garage, holders, listing, outcome, why_not }
 
 test "a round that leaves a second loan of a part calls for another round" {
   var parts = garage()
@@ -109,19 +109,10 @@ test "taking a part that was maybe taken is no change" {
     == "can't take car.radio: car.radio was taken (L2), on some branches"
 }
 
-type Verb = take | refill | lend(Mode) | return_loan | upgrade
 data Statement { verb: Verb, path: List<Text> }
 
 fn run(edit parts: PartMap<Text>, statements: [Statement]) fails Refusal<Text> | Mistake {
-  for statement in statements {
-    match statement.verb {
-      :take => parts.take(statement.path, "")
-      :refill => parts.refill(statement.path)
-      :lend(mode) => parts.lend(statement.path, mode, "")
-      :return_loan => parts.return_loan(statement.path)
-      :upgrade => parts.upgrade(statement.path)
-    }
-  }
+  for statement in statements { apply(edit parts, statement.verb, statement.path) }
 }
 
 // Says whether README.md's loop finds nothing wrong with a body.

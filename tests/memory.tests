@@ -1,13 +1,12 @@
 // Measures what points cost, by the bytes that saving asks the heap for.
 
-import movable_parts { Entry, Mode, PartMap, Shape }
+import movable_parts { Entry, PartMap, Shape }
 import sim
 import tasks
-import ./helpers { at, garage }
+import ./helpers { Verb, apply, at, garage }
+import ./names { numbered }
 
 const limit = 50_000_000
-
-fn numbered(count: Size) -> List<Text> { List.filled_by(count, index => Text("p{index}")) }
 
 fn cost_of_saves(edit parts: PartMap<Text>, count: Size) -> Int {
   sim.bytes_allocated(() => for _ in 0..count { _ = parts.save() })
@@ -136,32 +135,20 @@ test "points with no declaration or removal between them pay for the declaration
 }
 
 // Every call that leaves the values as they are. A number picks one of the points so far.
-type Call =
-  | take
-  | refill
-  | lend(Mode)
-  | upgrade
-  | return_loan
-  | go_back(u8)
-  | join(u8)
-  | discard(u8)
-  | refused_declaration
-  | refused_removal
+type Call = on_radio(Verb) | on_map(MapCall)
+type MapCall = go_back(u8) | join(u8) | discard(u8) | refused_declaration | refused_removal
 
 fn make_call(edit parts: PartMap<Text>, call: Call, last_point: Int) {
   radio = at("car.radio")
   {
     match call {
-      :take => parts.take(radio, "")
-      :refill => parts.refill(radio)
-      :lend(mode) => parts.lend(radio, mode, "")
-      :upgrade => parts.upgrade(radio)
-      :return_loan => parts.return_loan(radio)
-      :go_back(pick) => parts.go_back(Int(pick) % last_point + 1)
-      :join(pick) => parts.join(Int(pick) % last_point + 1)
-      :discard(pick) => parts.discard(Int(pick) % last_point + 1)
-      :refused_declaration => parts.declare("car", Shape.solid(), "")
-      :refused_removal => parts.remove(if parts.status(radio) is :lent(_) { "car" } else { "bus" })
+      :on_radio(verb) => apply(edit parts, verb, radio)
+      :on_map(:go_back(pick)) => parts.go_back(Int(pick) % last_point + 1)
+      :on_map(:join(pick)) => parts.join(Int(pick) % last_point + 1)
+      :on_map(:discard(pick)) => parts.discard(Int(pick) % last_point + 1)
+      :on_map(:refused_declaration) => parts.declare("car", Shape.solid(), "")
+      :on_map(:refused_removal) =>
+        parts.remove(if parts.status(radio) is :lent(_) { "car" } else { "bus" })
     }
   } catch _ {}
 }
