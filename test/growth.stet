@@ -1,9 +1,15 @@
-// Checks that a call's time doesn't grow much faster than its input. Each call is compared with the
-// time that its map took to build, so the machine's speed doesn't matter.
+// Checks that a call's time doesn't grow much faster than its input. Each call is compared with
+// other work on the same map, so the machine's speed doesn't matter.
 
 import movable_parts { Action, Mistake, PartMap, Shape, Status }
 
-data Sample { title: Text, parts: PartMap<Int>, build_time: Duration }
+// The work that a call is compared with, and how long that took.
+data Baseline { work: Text, time: Duration }
+data Sample { title: Text, parts: PartMap<Int>, baseline: Baseline }
+
+fn building_since(start: MonotonicTime) -> Baseline {
+  Baseline { work: "building the map", time: Clock.monotonic() - start }
+}
 
 // A value that has one part at each level, and then two at the bottom, of which one is held.
 fn chain(depth: Size, action: Action) -> Sample {
@@ -12,7 +18,7 @@ fn chain(depth: Size, action: Action) -> Sample {
   for _ in 2..depth { shape = Shape.nested([("link", shape)]) }
   parts.declare("link", shape, 0)
   hold(edit parts, action, links(depth))
-  Sample { title: "a chain after a {action}", parts, build_time: Clock.monotonic() - start }
+  Sample { title: "a chain after a {action}", parts, baseline: building_since(start) }
 }
 
 // A value with two long handles. Each ends in a part that's present, and one whose many parts are
@@ -30,7 +36,7 @@ fn brooms(depth: Size, width: Size) -> Sample {
     parts.take(path + ["0"], 0)
   }
 
-  Sample { title: "two brooms", parts, build_time: Clock.monotonic() - start }
+  Sample { title: "two brooms", parts, baseline: building_since(start) }
 }
 
 fn links(count: Size) -> List<Text> { List<Text>.filled(count, "link") }
@@ -48,11 +54,12 @@ fn insist_quick<E>(sample: Sample, what: Str, call: fn(edit PartMap<Int>) fails 
     start = Clock.monotonic()
     call(edit parts) catch _ {}
     time = Clock.monotonic() - start
-    if time <= sample.build_time * 5 * walks { return }
+    if time <= sample.baseline.time * 5 * walks { return }
     times.push(time)
   }
 
-  panic("{what} took {times} on {sample.title}, which was built in {sample.build_time}")
+  baseline = sample.baseline
+  panic("on {sample.title}, {what} took {times}, but {baseline.work} took {baseline.time}")
 }
 
 fn time_path_calls(sample: Sample, path: [Text]) {
@@ -98,7 +105,7 @@ fn time_unexpanded_joins(width: Size) {
   parts.join(intact)
   parts.lend(["floor", "0"], :shared, 0)
 
-  sample = Sample { title: "two wide values", parts, build_time: Clock.monotonic() - start }
+  sample = Sample { title: "two wide values", parts, baseline: building_since(start) }
   insist_quick(sample, "many joins", (edit map) => {
     for _ in 0..2_000 {
       point = map.save()
@@ -120,7 +127,7 @@ fn time_loan_search(count: Size) {
     parts.lend(["book", "index"], :shared, reader)
   })
 
-  sample = Sample { title: "a book with many loans", parts, build_time: Clock.monotonic() - start }
+  sample = Sample { title: "a book with many loans", parts, baseline: building_since(start) }
   insist_quick(sample, "looking for each number", (edit map) => {
     for loan in index_loans {
       _ = map.return_loan(["book", "text"], loan) catch _ {}
@@ -134,88 +141,72 @@ fn time_loan_search(count: Size) {
   })
 }
 
-// Takes each part in order, and asks for the whole's status. Then it lends one part at a time.
-fn time_wide_status(width: Size) {
-  names = List.filled_by(width, index => Text("{index}"))
-  var parts = PartMap<Int>.new()
-  parts.declare("wall", Shape.of(names), 0)
-
-  start = Clock.monotonic()
-  var asked = copy parts
-  for name in names {
-    asked.take(["wall", name], 0)
-    if asked.why_not_take(["wall"]) is none { panic("the wall isn't whole") }
-  }
-
-  sample = Sample { title: "a wide value", parts, build_time: Clock.monotonic() - start }
-  insist_quick(sample, "status after each take", (edit map) => {
-    for index, name in names {
-      map.take(["wall", name], 0)
-      insist_status(map, ["wall"], if index + 1 < width { :mixed } else { :taken })
-    }
-  })
-
-  insist_quick(sample, "status during each loan", (edit map) => {
-    for name in names {
-      map.lend(["wall", name], :shared, 0)
-      insist_status(map, ["wall"], :mixed)
-      map.return_loan(["wall", name])
-    }
-  })
-}
-
 fn insist_status(parts: PartMap<Int>, path: [Text], expected: Status) {
   status = parts.status(path) catch _ { panic("the path is declared") }
   if status != expected { panic("{path} is {status}, and should be {expected}") }
 }
 
-// Holds these parts in groups, and frees each group in reverse, with a question after each call.
+// Holds these parts in groups, and frees each group in reverse. After each call it asks a question,
+// which is told how many of them are held.
 fn hold_and_free(
   edit parts: PartMap<Int>,
   action: Action,
   paths: [List<Text>],
   group_size: Size,
-  ask: fn(PartMap<Int>) fails Mistake,
+  ask: fn(PartMap<Int>, Int) fails Mistake,
 ) {
   require group_size > 0
 
   for group in paths.chunks(group_size) {
-    for path in group {
+    for index, path in group {
       hold(edit parts, action, path)
-      ask(parts)
+      ask(parts, index + 1)
     }
 
-    for path in reverse group {
+    for index, path in reverse group {
       if action is :take { parts.refill(path) } else { parts.return_loan(path) }
-      ask(parts)
+      ask(parts, index)
     }
   }
 }
 
-// However a wide whole comes to be partly held, its status is about as quick as a refusal. So is
-// that of a whole around it.
-fn time_status_against_refusals(width: Size, action: Action, inner: [Text]) {
-  brick = Shape.of(["front", "back"])
+// However a wide wall comes to be partly held, its status is right, and about as quick as a
+// refusal. So is that of the house around it. `inner` is the part of each brick that's held.
+fn time_wide_status(width: Size, action: Action, brick: Shape, inner: [Text]) {
   wall = Shape.nested(List.filled_by(width, index => (Text("{index}"), brick)))
   var parts = PartMap<Int>.new()
   parts.declare("house", Shape.nested([("wall", wall), ("door", Shape.solid())]), 0)
   hold(edit parts, action, ["house", "door"])
+  held_status = if action is :lend(mode) { Status.lent(mode) } else { Status.taken }
 
   forward = List.filled_by(width, index => [Text("house"), "wall", "{index}"] + inner)
   for (paths, group_size) in [(forward, width), (forward.reversed(), width), (forward, 1)] {
-    for depth in [1, 2] {
-      whole = [Text("house"), "wall"].first_items(depth)
+    for has_door in [true, false] {
+      whole: List<Text> = if has_door { ["house"] } else { ["house", "wall"] }
       start = Clock.monotonic()
-      hold_and_free(edit parts, action, paths, group_size, map => { _ = map.why_not_take(whole) })
+      hold_and_free(edit parts, action, paths, group_size, (now, held) => {
+        is_refused = now.why_not_take(whole) is not none
+        if is_refused != (has_door or held > 0) { panic("why_not_take is wrong about {whole}") }
+      })
 
       sample = Sample {
         title: "a house after each {action}",
         parts: copy parts,
-        build_time: Clock.monotonic() - start,
+        baseline: Baseline { work: "asking why_not_take instead", time: Clock.monotonic() - start },
       }
 
       insist_quick(sample, "the status of {whole}", (edit map) => {
-        hold_and_free(edit map, action, paths, group_size, now => { _ = now.status(whole) })
+        hold_and_free(edit map, action, paths, group_size, (now, held) => {
+          expected = if held == width and inner.is_empty() {
+            held_status
+          } else if has_door or held > 0 {
+            Status.mixed
+          } else {
+            Status.present
+          }
+
+          insist_status(now, whole, expected)
+        })
       })
     }
   }
@@ -223,11 +214,12 @@ fn time_status_against_refusals(width: Size, action: Action, inner: [Text]) {
 
 fn main() {
   for action in [Action.take, :lend(:shared), :lend(:exclusive)] {
-    time_status_against_refusals(10_000, action, [])
-    time_status_against_refusals(10_000, action, ["back"])
+    brick = Shape.of(["front", "back"])
+    time_wide_status(10_000, action, brick, [])
+    time_wide_status(10_000, action, brick, ["back"])
+    time_wide_status(40_000, action, Shape.solid(), [])
   }
 
-  time_wide_status(40_000)
   time_loan_search(30_000)
   time_unexpanded_joins(200_000)
   time_reports(brooms(1_000, 100_000))
