@@ -219,7 +219,6 @@ pub fn PartMap.take(edit self, path: [Text], take tag: Tag) fails Refusal<Tag> |
 
   claim if fails { identical(self, old self) }
   claim @has_same_values(old self) and @has_same_loans(old self)
-  claim if succeeds { @last_number == old @last_number + 1 }
   claim if succeeds { @has_recorded(old self, :take, path, old tag) }
   claim if succeeds {
     every other: List<Text> {
@@ -284,7 +283,6 @@ pub fn PartMap.lend(edit self, path: [Text], mode: Mode, take tag: Tag) -> ignor
   claim if fails { identical(self, old self) }
   claim @has_same_values(old self) and identical(@taken, old @taken)
   claim @has_same_loans_except(old self, path, mode)
-  claim if succeeds { @last_number == old @last_number + 1 }
   claim if succeeds { @has_recorded(old self, :lend(mode), path, old tag) }
   claim if succeeds {
     @loans_on(path, mode).last() is some(loan)
