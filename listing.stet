@@ -21,7 +21,7 @@ pub fn PartMap.status(self, path: [Text]) -> Status fails Mistake {
   }
 
   if path.is_empty() { fail Mistake.unknown_path(path) }
-  parts = parts_at(@values(), path) else fail Mistake.unknown_path(path)
+  parts = parts_at(@declared.shapes(), path) else fail Mistake.unknown_path(path)
   proof if @paths_fit_in_lists() { @status_decides_use(path) }
   var trail = List<Text>()
   @cursor(path).status(parts, edit trail)
@@ -46,7 +46,7 @@ pub fn PartMap.entries(self, path: [Text] = []) -> List<Entry> fails Mistake {
 
   claim if succeeds { @is_in_declared_order(result, 0) }
 
-  parts = parts_at(@values(), path) else fail Mistake.unknown_path(path)
+  parts = parts_at(@declared.shapes(), path) else fail Mistake.unknown_path(path)
   var entries = List<Entry>(), here = copy path
   @cursor(path).list(parts, [], edit here, edit entries)
   entries
@@ -66,7 +66,7 @@ pub fn PartMap.holds(self, path: [Text] = []) -> List<Operation<Tag>> fails Mist
   claim if succeeds { result.strictly_sorted((a, b) => a.number < b.number) }
   claim if succeeds and not path.is_empty() { result.is_empty() == @can_take(path) }
 
-  if parts_at(@values(), path) is none { fail Mistake.unknown_path(path) }
+  if parts_at(@declared.shapes(), path) is none { fail Mistake.unknown_path(path) }
   var takes = List<Take<Tag>>()
   @taken.collect_overlaps(path, edit takes)
   var holds = takes.map(hold => hold.operation)
@@ -284,9 +284,15 @@ fn Cursor.list(
     @enter(name).list(shape.parts.value, below, edit path, edit entries)
     _ = path.pop()
     prove every earlier in first..next, later in next..entries.size {
-      leads_earlier(@map.values(), entries[earlier].path, entries[later].path)
+      leads_earlier(@map.declared.shapes(), entries[earlier].path, entries[later].path)
     } by {
-      forks_in_order(@map.values(), @path, parts, entries[earlier].path, entries[later].path)
+      forks_in_order(
+        @map.declared.shapes(),
+        @path,
+        parts,
+        entries[earlier].path,
+        entries[later].path,
+      )
     }
   }
 

@@ -8,8 +8,7 @@ pub module
 part listing, merging, points, refusal, terms, proofs/listing, proofs/merging, proofs/points
 
 import ./marks { Marks, includes, overlap }
-import ./core/peak { Peak }
-import ./core/shareable { Shareable }
+import ./core/declared { Declared }
 import ./core/shape {
   Parts, extended_to_solid, forks_in_order, has_parts_at, is_before, leads_earlier, leads_somewhere,
   leads_to_solid, name_text, parts_at,
@@ -24,17 +23,9 @@ type Take<Tag: Owned + Copy> { operation: Frozen<Operation<Tag>>, is_maybe: Bool
 type Takes<Tag: Owned + Copy> = Marks<Take<Tag>>
 type Loans<Tag: Owned + Copy> = Marks<Frozen<Operation<Tag>>>
 
-// Each value's shape and its declaration, by its name.
-type Declared<Tag: Owned + Copy> {
-  values: Parts,
-  declarations: Map<Text, Operation<Tag>>,
-  peak: Peak,  // This is for both of those.
-}
-
 // A Tag is what the caller wants to be told about an operation when it causes a refusal.
 pub type PartMap<Tag: Owned + Copy> {
-  // Points with no declaration or removal between them share one copy of this.
-  declared: Shareable<Declared<Tag>>,
+  declared: Declared<Operation<Tag>>,
   // Each kind of hold has its own tree, so that a search for one kind never has to pass the others.
   taken: Takes<Tag>,
   exclusive: Loans<Tag>,
@@ -47,7 +38,7 @@ pub type PartMap<Tag: Owned + Copy> {
   // in a running program.
   past: ProofOnly<List<Operation<Tag>>>,
   // The shape that each of those declarations gave, by its number.
-  shapes: ProofOnly<SpecMap<Int, Shape>>,
+  past_shapes: ProofOnly<SpecMap<Int, Shape>>,
 }
   // Operations are numbered from 1, in order, so no two ever have the same number.
   claim @past.size == @last_number
@@ -69,7 +60,7 @@ pub type PartMap<Tag: Owned + Copy> {
   // Only declared parts are ever held.
   claim every path: List<Text> {
     if @taken.at(path).size + @exclusive.at(path).size + @shared.at(path).size > 0 {
-      path.size > 0 and leads_somewhere(@values(), path)
+      path.size > 0 and leads_somewhere(@declared.shapes(), path)
     }
   }
   // No part is missing because of two takes.
@@ -77,9 +68,11 @@ pub type PartMap<Tag: Owned + Copy> {
   // Each hold is on a path that a list can hold, so the claims here about every path reach them
   // all.
   claim @taken.fits_in(1 << 48) and @exclusive.fits_in(1 << 48) and @shared.fits_in(1 << 48)
-  claim every name: Text { @values().has(name) == @declarations().has(name) }
+  claim every name: Text {
+    @declared.shapes().has(name) == @declared.records().has(name)
+  }
   // Each record is of an earlier operation, of the right kind, on that part or else an ancestor.
-  claim every name, declaration in @declarations() {
+  claim every name, declaration in @declared.records() {
     declaration.action is :declare and declaration.path == [name] and is_in(@past, declaration)
   }
   claim every path: List<Text> {
@@ -90,8 +83,8 @@ pub type PartMap<Tag: Owned + Copy> {
       and are_loans(@shared.at(path), path, :shared, @past)
   }
   // A declaration has the same shape at every point that has it.
-  claim has_shapes(@values(), @declarations(), @shapes)
-  claim every _, point in @points { has_shapes(point.values(), point.declarations(), @shapes) }
+  claim has_past_shapes(@declared, @past_shapes)
+  claim every _, point in @points { has_past_shapes(point.declared, @past_shapes) }
   // A point is from this map's own past, and stays as it was until it's discarded.
   claim every number, point in @points {
     1 <= number <= @last_point and point.past.is_prefix_of(@past)
@@ -106,7 +99,7 @@ pub fn PartMap.new() -> PartMap<Tag> {
   claim result.history().is_empty() and result.saves() == 0
 
   PartMap {
-    declared: Shareable.of(Declared { values: Map(), declarations: Map(), peak: Peak.new() }),
+    declared: Declared.new(),
     taken: Marks.new(),
     exclusive: Marks.new(),
     shared: Marks.new(),
@@ -114,14 +107,9 @@ pub fn PartMap.new() -> PartMap<Tag> {
     points: Map(),
     last_point: 0,
     past: proof_only([]),
-    shapes: proof_only(SpecMap<Int, Shape>()),
+    past_shapes: proof_only(SpecMap<Int, Shape>()),
   }
 }
-
-// This borrows the whole map, so a call that edits another field would be passed a copy.
-fn PartMap.values(self) -> read Parts { @declared.get().values }
-
-fn PartMap.declarations(self) -> read Map<Text, Operation<Tag>> { @declared.get().declarations }
 
 // Adds a value, with all of its parts present. It's refused if the name is in use.
 pub fn PartMap.declare(edit self, name: Text, shape: Shape, take tag: Tag) fails Refusal<Tag> {
@@ -130,17 +118,21 @@ pub fn PartMap.declare(edit self, name: Text, shape: Shape, take tag: Tag) fails
   claim if fails Refusal(refusal) { @explains(refusal, :declare, [name]) }
   claim if succeeds { @has_recorded(old self, :declare, [name], old tag) }
   claim if succeeds {
-    identical(@values().get(name), some(shape)) and @can_take([name])
+    identical(@declared.shapes().get(name), some(shape)) and @can_take([name])
   }
 
-  claim if succeeds { @values().keys() == (old self).values().keys() + [name] }
+  claim if succeeds {
+    @declared.shapes().keys() == (old self).declared.shapes().keys() + [name]
+  }
+
   claim every other: Text {
-    other == name or identical(@values().get(other), (old self).values().get(other))
+    other == name
+      or identical(@declared.shapes().get(other), (old self).declared.shapes().get(other))
   }
 
   claim identical(@taken, old @taken) and @has_same_loans(old self)
 
-  if @declarations().get(name) is some(earlier) {
+  if @declared.records().get(name) is some(earlier) {
     fail Refusal { action: :declare, path: [name], cause: earlier, held: [name] }
   }
 
@@ -151,11 +143,8 @@ pub fn PartMap.declare(edit self, name: Text, shape: Shape, take tag: Tag) fails
   }
 
   declaration = @next_operation(:declare, [name], tag)
-  @shapes = proof_only(@shapes.with_entry(@last_number, shape))
-  var declared = @declared.into_owned()
-  declared.declarations[name] = declaration
-  declared.values[name] = shape
-  @declared = Shareable.of(declared)
+  @past_shapes = proof_only(@past_shapes.with_entry(@last_number, shape))
+  @declared.add(name, shape, declaration)
 }
 
 // Ends a value, whether its parts are present or missing, and frees its name. It's refused if any
@@ -173,17 +162,19 @@ pub fn PartMap.remove(edit self, name: Text) fails Refusal<Tag> | Mistake {
   claim if succeeds { not @is_declared([name]) }
   claim if succeeds {
     identical(
-      @values().entry_list(),
-      (old self).values().entry_list().filter(value => value.key != name),
+      @declared.shapes().entry_list(),
+      (old self).declared.shapes().entry_list().filter(value => value.key != name),
     )
   }
 
   claim every other: Text {
-    other == name or identical(@values().get(other), (old self).values().get(other))
+    other == name
+      or identical(@declared.shapes().get(other), (old self).declared.shapes().get(other))
   }
 
   claim every other: Text {
-    other == name or identical(@declarations().get(other), (old self).declarations().get(other))
+    other == name
+      or identical(@declared.records().get(other), (old self).declared.records().get(other))
   }
 
   claim every other: List<Text> {
@@ -191,20 +182,8 @@ pub fn PartMap.remove(edit self, name: Text) fails Refusal<Tag> | Mistake {
   }
 
   @check(:remove, [name])
-  @taken.clear([name], @declared.get().values)
-  var declared = @declared.into_owned()
-  declared.remove(name)
-  @declared = Shareable.of(declared)
-}
-
-fn Declared.remove(edit self, name: Text) {
-  should_shrink = @peak.should_shrink_from(@values.size)
-  @declarations.swap_remove(name)
-  @values.retain((other, _) => other != name)  // The others have to keep their order.
-  if should_shrink {
-    @declarations.shrink_to_fit()
-    @values.shrink_to_fit()
-  }
+  @taken.clear([name], @declared.shapes())
+  @declared.remove(name)
 }
 
 // Takes a part, and all that's in it. It's refused if any of that is missing or lent.
@@ -265,7 +244,7 @@ pub fn PartMap.refill(edit self, path: [Text]) fails Refusal<Tag> | Mistake {
 
   @check(:refill, path)
   if @taken.find_overlap(path) is none { fail Mistake.nothing_missing(path) }
-  @taken.clear(path, @declared.get().values)
+  @taken.clear(path, @declared.shapes())
 }
 
 // Lends a part, and all that's in it, and returns the loan's number. It's refused if any of that is
@@ -502,7 +481,7 @@ pub fn PartMap.why_not_lend(self, path: [Text], mode: Mode) -> Refusal<Tag>? fai
 pub fn PartMap.has(self, path: [Text]) -> Bool {
   claim result == @is_declared(path)
 
-  not path.is_empty() and parts_at(@values(), path) is not none
+  not path.is_empty() and parts_at(@declared.shapes(), path) is not none
 }
 
 fn PartMap.check(self, action: Action, path: [Text]) fails Refusal<Tag> | Mistake {

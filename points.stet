@@ -27,7 +27,7 @@ pub fn PartMap.save(edit self) -> Int {
     points: Map(),
     last_point: 0,
     past: @past,
-    shapes: @shapes,
+    past_shapes: @past_shapes,
   }
 
   @last_point
@@ -79,7 +79,7 @@ pub fn PartMap.join(edit self, number: Int) -> ignorable Bool fails JoinFailure<
   }
 
   claim if fails { identical(self, old self) }
-  claim @has_same_values(old self) and identical(@declarations(), (old self).declarations())
+  claim @has_same_values(old self) and identical(@declared.records(), (old self).declared.records())
   claim identical(@history(), (old self).history())
   claim if succeeds and saved is some(other) { @is_join_of(old self, other) }
   claim if succeeds and saved is some(other) and @paths_fit_in_lists() {
@@ -101,7 +101,7 @@ pub fn PartMap.join(edit self, number: Int) -> ignorable Bool fails JoinFailure<
   @exclusive = exclusive
   @shared = shared
   proof @allows_what_both_did(old self, point)
-  has_more_loans or @cursor([]).differs_from(point.cursor([]), @values())
+  has_more_loans or @cursor([]).differs_from(point.cursor([]), @declared.shapes())
 }
 
 // Says whether there's a path on which a point has fewer than two loans, and this map has more.
@@ -149,14 +149,16 @@ fn outnumbers<Tag: Owned + Copy>(
 
 // Returns the takes, the exclusive loans and the shared loans that a join leaves.
 fn PartMap.merge_holds(self, other: PartMap<Tag>) -> (Takes<Tag>, Loans<Tag>, Loans<Tag>) {
-  proved require @can_join(other) and @has_same_shapes(other) and other.past.is_prefix_of(@past)
+  proved require @can_join(other)
+    and @has_same_values_in_any_order(other)
+    and other.past.is_prefix_of(@past)
 
   proof {
     @takes_can_be_merged(self)
     @takes_can_be_merged(other)
   }
 
-  taken = merge_takes(@taken, other.taken, @values(), 0, proof_only([]), @past)
+  taken = merge_takes(@taken, other.taken, @declared.shapes(), 0, proof_only([]), @past)
   exclusive = merge_loans(@exclusive, other.exclusive)
   var shared = merge_loans(@shared, other.shared)
   spec ever_shared = shared
@@ -169,8 +171,8 @@ fn PartMap.merge_holds(self, other: PartMap<Tag>) -> (Takes<Tag>, Loans<Tag>, Lo
     @merged_loans_are_loans(other, ever_shared, :shared)
     @upgrades_are_merged(other, exclusive, ever_shared, shared)
     @merged_holds_are_apart(other, taken, exclusive, ever_shared, shared)
-    prove every path: List<Text> { is_sound_at(taken, @values(), [], @past, path) } by {
-      takes_by_path(taken, @values(), [], @past, path)
+    prove every path: List<Text> { is_sound_at(taken, @declared.shapes(), [], @past, path) } by {
+      takes_by_path(taken, @declared.shapes(), [], @past, path)
     }
   }
 
@@ -188,15 +190,15 @@ fn PartMap.find_unshared_declaration(self, other: PartMap<Tag>) -> Operation<Tag
 }
 
 fn PartMap.declarations_not_in(self, other: PartMap<Tag>) -> List<Operation<Tag>> {
-  @declarations()
-    .filter((name, ours) => other.declarations().get(name)?.number != ours.number)
+  @declared.records()
+    .filter((name, ours) => other.declared.records().get(name)?.number != ours.number)
     .values()
 }
 
 // Returns a loan that another branch doesn't have and would refuse, with the cause of that refusal.
 fn PartMap.find_clash(self, other: PartMap<Tag>) -> (Operation<Tag>, Operation<Tag>)?
     fails Mistake {
-  proved require @has_same_shapes(other)
+  proved require @has_same_values_in_any_order(other)
   proved require other.past.is_prefix_of(@past) or @past.is_prefix_of(other.past)
   claim succeeds
   claim if succeeds and result is none { other.admits_loans_of(self) }

@@ -3,12 +3,12 @@
 part of movable_parts
 
 pub spec fn PartMap.is_declared(self, path: [Text]) -> Bool {
-  path.size > 0 and leads_somewhere(@values(), path)
+  path.size > 0 and leads_somewhere(@declared.shapes(), path)
 }
 
 // Whether a path names one of the smallest parts, which have none of their own.
 pub spec fn PartMap.is_solid(self, path: [Text]) -> Bool {
-  path.size > 0 and leads_to_solid(@values(), path)
+  path.size > 0 and leads_to_solid(@declared.shapes(), path)
 }
 
 // The take that has left all of a part missing, whether it was of that part or of an ancestor.
@@ -191,7 +191,7 @@ pub spec fn PartMap.lists_all_of(self, whole: [Text], entries: [Entry]) -> Bool 
 pub spec fn PartMap.is_in_declared_order(self, entries: [Entry], first: Size) -> Bool {
   every later in first..entries.size {
     every earlier in first..later {
-      leads_earlier(@values(), entries[earlier].path, entries[later].path)
+      leads_earlier(@declared.shapes(), entries[earlier].path, entries[later].path)
     }
   }
 }
@@ -211,7 +211,7 @@ pub spec fn PartMap.blames_rightly(
   cause = refusal.cause
   is_in_the_way = match cause.action {
     :declare => action is :declare
-      and identical(@declarations().get(refusal.held.first() else ""), some(cause))
+      and identical(@declared.records().get(refusal.held.first() else ""), some(cause))
     :take => action is not :refill | :return_loan | :remove | :upgrade
       and @taken_by(refusal.held) is some(hold)
       and identical(hold.value, cause)
@@ -275,13 +275,13 @@ pub spec fn PartMap.is_newest(self, operation: Operation<Tag>, path: [Text], tag
   operation.number == @last_number and operation.path == path and identical(operation.tag, tag)
 }
 
-spec fn has_shapes<Tag: Owned + Copy>(
-  values: Parts,
-  declarations: Map<Text, Operation<Tag>>,
-  shapes: SpecMap<Int, Shape>,
+// Whether each value has the shape that its declaration gave.
+spec fn has_past_shapes<Tag: Owned + Copy>(
+  declared: Declared<Operation<Tag>>,
+  past_shapes: SpecMap<Int, Shape>,
 ) -> Bool {
-  every name, declaration in declarations {
-    identical(values.get(name), shapes.get(declaration.number))
+  every name, declaration in declared.records() {
+    identical(declared.shapes().get(name), past_shapes.get(declaration.number))
   }
 }
 
@@ -313,8 +313,15 @@ spec fn is_oldest_first<Tag: Owned + Copy>(loans: [Frozen<Operation<Tag>>]) -> B
   }
 }
 
+// Whether two maps have values with the same names and shapes, in the same order.
 pub spec fn PartMap.has_same_values(self, other: PartMap<Tag>) -> Bool {
-  identical(@values(), other.values())
+  identical(@declared.shapes(), other.declared.shapes())
+}
+
+spec fn PartMap.has_same_values_in_any_order(self, other: PartMap<Tag>) -> Bool {
+  every name: Text {
+    identical(@declared.shapes().get(name), other.declared.shapes().get(name))
+  }
 }
 
 pub spec fn PartMap.has_same_loans(self, other: PartMap<Tag>) -> Bool {
@@ -324,7 +331,7 @@ pub spec fn PartMap.has_same_loans(self, other: PartMap<Tag>) -> Bool {
 // Whether two maps have the same values, takes and loans, which is all that any question reads.
 pub spec fn PartMap.has_same_state(self, other: PartMap<Tag>) -> Bool {
   @has_same_values(other)
-    and identical(@declarations(), other.declarations())
+    and identical(@declared.records(), other.declared.records())
     and identical(@taken, other.taken)
     and @has_same_loans(other)
 }
@@ -348,7 +355,7 @@ pub spec fn PartMap.can_join(self, other: PartMap<Tag>) -> Bool {
 
 pub spec fn PartMap.has_same_declarations(self, other: PartMap<Tag>) -> Bool {
   every name: Text {
-    identical(@declarations().get(name), other.declarations().get(name))
+    identical(@declared.records().get(name), other.declared.records().get(name))
   }
 }
 
@@ -384,12 +391,12 @@ pub spec fn PartMap.is_oldest_unshared(
   declaration: Operation<Tag>,
 ) -> Bool {
   name = declaration.path.first() else return false
-  identical(@declarations().get(name), some(declaration))
-      != identical(other.declarations().get(name), some(declaration))
+  identical(@declared.records().get(name), some(declaration))
+      != identical(other.declared.records().get(name), some(declaration))
     and every each: Text {
-      identical(@declarations().get(each), other.declarations().get(each))
-        or ((if @declarations().get(each) is some(ours) { ours.number >= declaration.number })
-          and if other.declarations().get(each) is some(theirs) {
+      identical(@declared.records().get(each), other.declared.records().get(each))
+        or ((if @declared.records().get(each) is some(ours) { ours.number >= declaration.number })
+          and if other.declared.records().get(each) is some(theirs) {
             theirs.number >= declaration.number
           })
     }
@@ -498,7 +505,7 @@ pub spec fn PartMap.has_gained_loans(self, point: PartMap<Tag>) -> Bool {
 
 // A proof can imagine a shape that's deeper than any list is long, though no memory could hold one.
 pub spec fn PartMap.paths_fit_in_lists(self) -> Bool {
-  every path: List<Text> { extended_to_solid(@values(), path).size <= 1 << 48 }
+  every path: List<Text> { extended_to_solid(@declared.shapes(), path).size <= 1 << 48 }
 }
 
 // A whole is complete if none of its smallest parts is missing.
@@ -513,7 +520,7 @@ pub proof fn PartMap.smallest_parts_decide(self, whole: [Text]) {
   prove every inner: List<Text> {
     if whole.is_prefix_of(inner) and @is_declared(inner) { @taken_by(inner) is none }
   } by {
-    spec smallest = extended_to_solid(@values(), inner)
+    spec smallest = extended_to_solid(@declared.shapes(), inner)
     @taken.covers_inside(inner, smallest)
   }
 }

@@ -3,8 +3,11 @@
 // A bare Frozen wouldn't do. In JavaScript, in a server's request and in an isolated task, each
 // edit of one copies it, even if nothing else refers to it.
 
+// A snapshot is `frozen`, so it has no value of its own, and copying it only raises a count.
 type Stored<T: Owned + Copy> = own(T) | frozen(Frozen<T>)
 
+// Taking a snapshot leaves the original as `own`, so that its next edit needn't copy it. It keeps
+// what it gave that snapshot in `last_copy`, to give the same to each later one until that edit.
 pub type Shareable<T: Owned + Copy> { stored: Stored<T>, last_copy: Frozen<T>? }
   claim if @last_copy is some(last) { identical(last.value, @stored.get()) }
 

@@ -9,7 +9,7 @@ spec fn are_names(path: [Text]) -> Bool {
 
 // Whether these are the parts of the cursor's part.
 spec fn Cursor.has_parts(self, parts: Parts) -> Bool {
-  has_parts_at(@map.values(), @path, parts)
+  has_parts_at(@map.declared.shapes(), @path, parts)
     and if @map.paths_fit_in_lists() { @path.size <= 1 << 48 }
 }
 
@@ -27,10 +27,10 @@ spec fn PartMap.is_mixed_along(self, whole: [Text], trail: [Text]) -> Bool {
 
 proof fn Cursor.leads_to_part(self, parts: Parts, name: Text) {
   require @has_parts(parts) and parts.has(name)
-  claim has_parts_at(@map.values(), @path + [name], parts[name].parts.value)
+  claim has_parts_at(@map.declared.shapes(), @path + [name], parts[name].parts.value)
   claim if @map.paths_fit_in_lists() { @path.size < 1 << 48 }
 
-  shape.leads_to_part(@map.values(), @path, parts, name)
+  shape.leads_to_part(@map.declared.shapes(), @path, parts, name)
 }
 
 // Whether a whole's smallest parts can't all have any status but this one.
@@ -46,7 +46,7 @@ proof fn PartMap.part_limits_whole(self, whole: [Text], part: [Text], status: St
     @is_only(whole, status)
   }
 
-  spec smallest = extended_to_solid(@values(), part)
+  spec smallest = extended_to_solid(@declared.shapes(), part)
   prove @is_solid(smallest) and whole.is_prefix_of(smallest)
 }
 
@@ -60,7 +60,7 @@ proof fn Cursor.parts_have_the_smallest(self, parts: Parts) {
         and (@path + [smallest[@path.size]]).is_prefix_of(smallest)
     }
   } by {
-    shape.leads_through_part(@map.values(), @path, parts, smallest)
+    shape.leads_through_part(@map.declared.shapes(), @path, parts, smallest)
   }
 }
 
@@ -137,7 +137,7 @@ proof fn PartMap.covers_just_some<Tag: Owned + Copy, Mark: Owned + Copy>(
   whole: [Text],
   parts: Parts,
 ) {
-  require @paths_fit_in_lists() and has_parts_at(@values(), whole, parts)
+  require @paths_fit_in_lists() and has_parts_at(@declared.shapes(), whole, parts)
   require 0 < whole.size <= 1 << 48 and are_names(whole)
   require tree.fits_in(1 << 48) and tree.cover(whole) is none
   require tree.within(whole) is some(marks) and marks.parts.size < parts.size
@@ -154,7 +154,7 @@ proof fn PartMap.covers_just_some<Tag: Owned + Copy, Mark: Owned + Copy>(
     if marked.is_prefix_of(whole) { tree.covers_inside(marked, whole) }
 
     // That mark is inside the whole, and covers any smallest part below it.
-    spec held = extended_to_solid(@values(), marked)
+    spec held = extended_to_solid(@declared.shapes(), marked)
     tree.covers_inside(marked, held)
     @has_a_smallest_part(marked)
   }
@@ -171,8 +171,8 @@ proof fn PartMap.covers_just_some<Tag: Owned + Copy, Mark: Owned + Copy>(
         whole.is_prefix_of(smallest) and @is_solid(smallest) and tree.cover(smallest) is none
       }
     } by {
-      shape.leads_to_part(@values(), whole, parts, name)
-      spec skipped = extended_to_solid(@values(), whole + [name])
+      shape.leads_to_part(@declared.shapes(), whole, parts, name)
+      spec skipped = extended_to_solid(@declared.shapes(), whole + [name])
       @has_a_smallest_part(whole + [name])
       tree.covers_unexpanded_alike(whole, skipped)
     }
@@ -181,7 +181,7 @@ proof fn PartMap.covers_just_some<Tag: Owned + Copy, Mark: Owned + Copy>(
 
 // A declared part has a smallest part in it, whose path the claims about every path reach.
 proof fn PartMap.has_a_smallest_part(self, whole: [Text]) {
-  spec smallest = extended_to_solid(@values(), whole)
+  spec smallest = extended_to_solid(@declared.shapes(), whole)
 
   require @paths_fit_in_lists()
     and @is_declared(whole)
@@ -228,7 +228,8 @@ proof fn PartMap.smallest_loans_decide(self, whole: [Text], mode: Mode) {
       }
     }
   } by {
-    spec smallest = extended_to_solid(@values(), if lent.size < whole.size { whole } else { lent })
+    spec smallest =
+      extended_to_solid(@declared.shapes(), if lent.size < whole.size { whole } else { lent })
     loans.covers_inside(lent, smallest)
     prove whole.is_prefix_of(smallest) and @is_solid(smallest) and @is_lent(smallest, mode)
   }
@@ -250,7 +251,7 @@ proof fn PartMap.status_decides_use(self, whole: [Text]) {
   @smallest_loans_decide(whole, :shared)
   @smallest_loans_decide(whole, :exclusive)
   if @is_all(whole, :present) or @is_all(whole, :lent(:shared)) { @smallest_parts_decide(whole) }
-  prove @is_solid(extended_to_solid(@values(), whole))
+  prove @is_solid(extended_to_solid(@declared.shapes(), whole))
 }
 
 // Entries that list each of a whole's parts list the whole.
@@ -299,7 +300,7 @@ proof fn Cursor.compares_part_by_part(self, other: Cursor<Tag>, parts: Parts) {
     @leads_to_part(parts, name)
     @unexpanded_part_is_alike(name)
     other.unexpanded_part_is_alike(name)
-    spec smallest = extended_to_solid(@map.values(), @path + [name])
+    spec smallest = extended_to_solid(@map.declared.shapes(), @path + [name])
     @map.has_a_smallest_part(@path + [name])
     prove @map.is_solid(smallest)
       and (@map.status_of_solid(smallest) == other.map.status_of_solid(smallest)) == is_alike
@@ -316,7 +317,9 @@ proof fn Cursor.compares_part_by_part(self, other: Cursor<Tag>, parts: Parts) {
     prove every inner: List<Text> {
       if @path.is_prefix_of(inner) and @map.is_solid(inner) { inner == @path }
     } by {
-      if inner.size > @path.size { shape.leads_through_part(@map.values(), @path, parts, inner) }
+      if inner.size > @path.size {
+        shape.leads_through_part(@map.declared.shapes(), @path, parts, inner)
+      }
     }
 
     prove if @path.is_empty() {

@@ -17,21 +17,17 @@ proof fn PartMap.clear_is_complete(self, path: [Text]) {
   if marked.is_prefix_of(path) { @taken.covers_inside(marked, path) }
 }
 
-spec fn PartMap.has_same_shapes(self, other: PartMap<Tag>) -> Bool {
-  every name: Text { identical(@values().get(name), other.values().get(name)) }
-}
-
 proof fn PartMap.shapes_decide_paths(self, other: PartMap<Tag>) {
-  require @has_same_shapes(other)
+  require @has_same_values_in_any_order(other)
   claim every path: List<Text> { @is_declared(path) == other.is_declared(path) }
 }
 
 // The takes of a map or its point are what `merge_takes` asks for.
 proof fn PartMap.takes_can_be_merged(self, branch: PartMap<Tag>) {
-  require @has_same_shapes(branch) and branch.past.is_prefix_of(@past)
-  claim are_sound(branch.taken, @values(), [], @past)
+  require @has_same_values_in_any_order(branch) and branch.past.is_prefix_of(@past)
+  claim are_sound(branch.taken, @declared.shapes(), [], @past)
 
-  takes_by_level(branch.taken, @values(), [], @past, 1 << 48)
+  takes_by_level(branch.taken, @declared.shapes(), [], @past, 1 << 48)
 }
 
 // Nothing is missing on this branch from a part that's lent on either.
@@ -72,7 +68,9 @@ proof fn PartMap.overlaps_only_itself(
 }
 
 proof fn PartMap.loan_is_on_its_path(self, other: PartMap<Tag>, loan: Operation<Tag>) {
-  require @has_same_shapes(other) and @is_partly_held_by([], loan) and loan.action is :lend(_)
+  require @has_same_values_in_any_order(other)
+    and @is_partly_held_by([], loan)
+    and loan.action is :lend(_)
   claim @is_held_by(loan.path, loan) and @has_done(loan) and other.is_declared(loan.path)
 }
 
@@ -193,7 +191,7 @@ proof fn PartMap.merged_holds_are_apart(
   shared: Loans<Tag>,
 ) {
   require @admits_loans_of(other) and other.admits_loans_of(self)
-  require is_merge(taken, @taken, other.taken, @values())
+  require is_merge(taken, @taken, other.taken, @declared.shapes())
   require every path: List<Text> {
     @are_loans_of_either(other, exclusive.at(path), path, :exclusive)
   }
@@ -231,8 +229,8 @@ proof fn PartMap.merged_holds_are_apart(
 }
 
 proof fn PartMap.allows_what_both_did(self, ours: PartMap<Tag>, theirs: PartMap<Tag>) {
-  require @has_same_values(ours) and @has_same_shapes(theirs)
-  require is_merge(@taken, ours.taken, theirs.taken, @values())
+  require @has_same_values(ours) and @has_same_values_in_any_order(theirs)
+  require is_merge(@taken, ours.taken, theirs.taken, @declared.shapes())
   require every path: List<Text> {
     ours.are_joined_loans(theirs, path, @exclusive.at(path), @shared.at(path))
   }
