@@ -39,44 +39,17 @@ pub fn PartMap.lend(edit self, path: [Text], mode: Mode, take tag: Tag) -> ignor
 // number is given. It's refused if the loan was made on an ancestor or a descendant instead.
 pub fn PartMap.return_loan(edit self, path: [Text], number: Int? = none) -> ignorable Operation<Tag>
     fails Refusal<Tag> | Mistake {
-  spec mode = if (old self).loans_on(path, :exclusive).is_empty() {
-    Mode.shared
-  } else {
-    Mode.exclusive
-  }
+  spec named = (old self).named_loan(path, number)
 
-  spec before = (old self).loans_on(path, mode)
-  spec chosen = before.find_last_where(loan => number is none or number == loan.number)
-
-  claim succeeds == (chosen is not none)
-  claim (fails Refusal)
-    == (@is_declared(path) and before.is_empty() and @has_overlapping_loan(path, number))
-
-  claim if fails Mistake(mistake) {
-    if not @is_declared(path) {
-      mistake == :unknown_path(path)
-    } else if @is_unlent(path, :shared) and @is_unlent(path, :exclusive) {
-      mistake == :nothing_lent(path)
-    } else {
-      number is some(wanted) and mistake == :unknown_loan(path, wanted)
-    }
-  }
-
-  // The cause is a loan of another path, and it's the one that I named, if I named one.
-  claim if fails Refusal(refusal) {
-    @blames_rightly(refusal, :return_loan, path)
-      and refusal.cause.path != path
-      and if number is none { @has_first_cause(refusal) } else { number == refusal.cause.number }
-  }
-
+  claim succeeds == (named is not none)
+  claim (fails Refusal) == (old self).is_wrong_path(path, number)
+  claim if fails Mistake(mistake) { @explains_no_loan(mistake, :return_loan, path, number) }
+  claim if fails Refusal(refusal) { @explains_wrong_path(refusal, :return_loan, path, number) }
   claim if fails { identical(self, old self) }
   claim @has_same_values(old self) and identical(@taken, old @taken)
-  claim @has_same_loans_except(old self, path, mode)
   claim identical(@history(), (old self).history())
-  claim if succeeds and chosen is some(index) {
-    identical(result, before[index].value)
-      and identical(@loans_on(path, mode), before.without(index))
-  }
+  claim if succeeds { identical(named?.value, some(result)) }
+  claim if succeeds { @has_returned(old self, path, number) }
 
   // A number ends the very loan that it was given for, and can't be used again.
   claim if succeeds {
@@ -97,59 +70,29 @@ pub fn PartMap.return_loan(edit self, path: [Text], number: Int? = none) -> igno
 // Makes a shared loan exclusive, with the same number and tag, and leaves an exclusive one as it
 // is. It names its loan as `return_loan` does. It's also refused if another loan overlaps that one.
 pub fn PartMap.upgrade(edit self, path: [Text], number: Int? = none) fails Refusal<Tag> | Mistake {
-  spec mode = if (old self).loans_on(path, :exclusive).is_empty() {
-    Mode.shared
-  } else {
-    Mode.exclusive
+  spec named = (old self).named_loan(path, number)
+
+  claim succeeds == (named is some(mine) and (old self).has_no_other_loan(path, mine.number))
+  claim if fails {
+    (fails Refusal) == (named is not none or (old self).is_wrong_path(path, number))
   }
 
-  spec before = (old self).loans_on(path, mode)
-  spec chosen = before.find_last_where(loan => number is none or number == loan.number)
-
-  claim succeeds == (chosen is some(at) and (old self).has_no_other_loan(path, before[at].number))
-  claim (fails Refusal)
-    == (fails
-      and @is_declared(path)
-      and (chosen is not none or (before.is_empty() and @has_overlapping_loan(path, number))))
-
-  claim if fails Mistake(mistake) {
-    if not @is_declared(path) {
-      mistake == :unknown_path(path)
-    } else if @is_unlent(path, :shared) and @is_unlent(path, :exclusive) {
-      mistake == :nothing_to_upgrade(path)
+  claim if fails Mistake(mistake) { @explains_no_loan(mistake, :upgrade, path, number) }
+  claim if fails Refusal(refusal) {
+    if named is some(mine) {
+      @blames_rightly(refusal, :upgrade, path)
+        and @is_first_other_sharer(refusal.cause, path, mine.number)
     } else {
-      number is some(wanted) and mistake == :unknown_loan_to_upgrade(path, wanted)
+      @explains_wrong_path(refusal, :upgrade, path, number)
     }
   }
 
-  // If my loan is on this path, the cause is another. Otherwise it's what a return would blame.
-  claim if fails Refusal(refusal) {
-    @blames_rightly(refusal, :upgrade, path)
-      and if chosen is some(at) {
-        @is_first_other_sharer(refusal.cause, path, before[at].number)
-      } else {
-        refusal.cause.path != path
-          and if number is none {
-            @has_first_cause(refusal)
-          } else {
-            number == refusal.cause.number
-          }
-      }
-  }
-
-  claim if fails or mode is :exclusive { identical(self, old self) }
   claim @has_same_values(old self) and identical(@taken, old @taken)
   claim identical(@history(), (old self).history())
-  claim every other: List<Text>, other_mode: Mode {
-    other == path or identical(@loans_on(other, other_mode), (old self).loans_on(other, other_mode))
-  }
-
-  // The path had just that loan, and still does.
-  claim if succeeds and mode is :shared {
-    before is [was]
-      and @loans_on(path, :exclusive) is [now]
-      and now.value.is_upgrade_of(was.value)
-      and @loans_on(path, :shared).is_empty()
+  claim if succeeds and (old self).mode_on(path) is :shared {
+    @has_upgraded(old self, path)
+  } else {
+    identical(self, old self)
   }
 
   // Whether or not it succeeds, the same loans are out.
@@ -185,19 +128,48 @@ fn PartMap.find_loan(self, action: Action, path: [Text], number: Int?) -> (Mode,
     fails Refusal<Tag> | Mistake {
   mode = if @exclusive.on(path).is_empty() { Mode.shared } else { Mode.exclusive }
   loans = if mode is :shared { @shared.on(path) } else { @exclusive.on(path) }
+  if index_of_loan(loans, number) is some(index) { return (mode, index) }
 
-  // A path's loans are in order of number.
-  last = loans.partition_point(loan => loan.number <= (number else loan.number)) - 1
-  if last >= 0 and (number is none or number == loans[last].number) { return (mode, last) }
-
+  // The path has loans of its own, so it's the number that's wrong.
   if not loans.is_empty() and number is some(wanted) { fail unknown_loan(action, path, wanted) }
-  refusal = @refusal(action, path) else fail nothing_lent(action, path)
-  wanted = number else fail refusal
-  holders = @holds(path)
-  cause = holders.first_where(held => held.number == wanted and held.action is :lend(_))
-    else fail unknown_loan(action, path, wanted)
 
+  // The path has none. If it's unknown, or no loan overlaps it either, there's nothing to blame.
+  refusal = @refusal(action, path) else fail nothing_lent(action, path)
+
+  // An ancestor or a descendant is lent. With no number, the usual order of causes picks a loan.
+  wanted = number else fail refusal
+
+  // With a number, only that very loan can be blamed, and only if it overlaps the path.
+  cause = @find_overlapping_loan(path, wanted) else fail unknown_loan(action, path, wanted)
   fail Refusal { action, path, cause, held: cause.path }
+}
+
+// Returns the loan with this number, if it's of this part, an ancestor or a descendant.
+fn PartMap.find_overlapping_loan(self, path: [Text], number: Int) -> Operation<Tag>? fails Mistake {
+  claim if @is_declared(path) { succeeds }
+  claim if succeeds { (result is not none) == @has_overlapping_loan(path, number) }
+  claim if succeeds and result is some(loan) {
+    loan.number == number
+      and loan.action is :lend(_)
+      and overlap(loan.path, path)
+      and @is_held_by(loan.path, loan)
+  }
+
+  holders = @holds(path)
+  holders.first_where(held => held.number == number and held.action is :lend(_))
+}
+
+// Returns the place among a path's loans of the one with this number, or by default of the newest.
+fn index_of_loan<Tag: Owned + Copy>(loans: [Frozen<Operation<Tag>>], number: Int?) -> Size? {
+  claim if is_oldest_first(loans) {
+    result == loans.find_last_where(loan => number is none or number == loan.number)
+  }
+
+  wanted = number else return Size.of(loans.size - 1)
+
+  // A path can have very many loans, and they're in order of number, so this is a binary search.
+  index = loans.partition_point(loan => loan.number < wanted)
+  if index < loans.size and loans[index].number == wanted { index } else { none }
 }
 
 fn nothing_lent(action: Action, path: [Text]) -> Mistake {

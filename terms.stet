@@ -270,6 +270,81 @@ pub spec fn PartMap.is_first_other_sharer(
     }
 }
 
+// The mode of the loans on exactly this path, which the map's claims say is the same for them all.
+spec fn PartMap.mode_on(self, path: [Text]) -> Mode {
+  if @loans_on(path, :exclusive).is_empty() { :shared } else { :exclusive }
+}
+
+// The loan that a return or an upgrade names: the one on exactly this path with this number, or if
+// there's no number, the newest there.
+spec fn PartMap.named_loan(self, path: [Text], number: Int?) -> Frozen<Operation<Tag>>? {
+  @loans_on(path, @mode_on(path))[try @named_index(path, number)]
+}
+
+// That loan's place among its path's loans.
+spec fn PartMap.named_index(self, path: [Text], number: Int?) -> Int? {
+  @loans_on(path, @mode_on(path)).find_last_where(loan => number is none or number == loan.number)
+}
+
+// Whether a path has no loan of its own, but an ancestor or a descendant has one that could be the
+// one that was meant.
+spec fn PartMap.is_wrong_path(self, path: [Text], number: Int?) -> Bool {
+  @is_declared(path) and @loan_count(path) == 0 and @has_overlapping_loan(path, number)
+}
+
+// Whether a refusal blames a loan of another path, which is the one numbered, if one was.
+spec fn PartMap.explains_wrong_path(
+  self,
+  refusal: Refusal<Tag>,
+  action: Action,
+  path: [Text],
+  number: Int?,
+) -> Bool {
+  @blames_rightly(refusal, action, path)
+    and refusal.cause.path != path
+    and if number is none { @has_first_cause(refusal) } else { number == refusal.cause.number }
+}
+
+// Whether this is the mistake for a return or an upgrade that finds no loan, and none to blame.
+spec fn PartMap.explains_no_loan(
+  self,
+  mistake: Mistake,
+  action: Action,
+  path: [Text],
+  number: Int?,
+) -> Bool {
+  if not @is_declared(path) { return mistake is :unknown_path(given) and given == path }
+
+  is_unlent = @is_unlent(path, :shared) and @is_unlent(path, :exclusive)
+  match (action, mistake) {
+    (:return_loan, :nothing_lent(given)) | (:upgrade, :nothing_to_upgrade(given)) =>
+      is_unlent and given == path
+    (:return_loan, :unknown_loan(given, loan))
+      | (:upgrade, :unknown_loan_to_upgrade(given, loan)) =>
+        not is_unlent and given == path and number == loan
+    else => false
+  }
+}
+
+// Whether a map has an earlier one's loans, in order, apart from the one that's named.
+spec fn PartMap.has_returned(self, earlier: PartMap<Tag>, path: [Text], number: Int?) -> Bool {
+  mode = earlier.mode_on(path)
+  @has_same_loans_except(earlier, path, mode)
+    and earlier.named_index(path, number) is some(index)
+    and identical(@loans_on(path, mode), earlier.loans_on(path, mode).without(index))
+}
+
+// Whether a map has an earlier one's loans, except that a path's only loan is now exclusive.
+spec fn PartMap.has_upgraded(self, earlier: PartMap<Tag>, path: [Text]) -> Bool {
+  earlier.loans_on(path, :shared) is [was]
+    and @loans_on(path, :exclusive) is [now]
+    and now.value.is_upgrade_of(was.value)
+    and @loans_on(path, :shared).is_empty()
+    and every other: List<Text>, mode: Mode {
+      other == path or identical(@loans_on(other, mode), earlier.loans_on(other, mode))
+    }
+}
+
 // Whether this is the record of the map's latest operation, with what its caller gave.
 pub spec fn PartMap.is_newest(self, operation: Operation<Tag>, path: [Text], tag: Tag) -> Bool {
   operation.number == @last_number and operation.path == path and identical(operation.tag, tag)
