@@ -298,39 +298,3 @@ fn Cursor.list(
 
   proof @parts_list_whole(parts, entries)
 }
-
-// Says whether any smallest part of the cursor's part has another status in a second map. Both
-// cursors are at the same part, which has these parts.
-fn Cursor.differs_from(self, other: Cursor<Tag>, parts: Parts) -> Bool {
-  proved require @has_parts(parts) and @path == other.path
-  claim if @map.paths_fit_in_lists() { result == not @map.has_same_statuses(other.map, @path) }
-
-  var expanded = Set<Text>()
-  @add_expanded_names(edit expanded)
-  other.add_expanded_names(edit expanded)
-  for name in expanded {
-    invariant every done in expanded {
-      if not _rest.has(done) and @map.paths_fit_in_lists() {
-        @map.has_same_statuses(other.map, @path + [done])
-      }
-    }
-
-    inner = parts_of_held(parts, name)
-    proof @leads_to_part(parts, name)
-    if @enter(name).differs_from(other.enter(name), inner) { return true }
-  }
-
-  proof if @map.paths_fit_in_lists() { @compares_part_by_part(other, parts) }
-
-  // Whatever is left is held by a mark on the whole, or else by nothing.
-  @held_status() != other.held_status()
-    and (parts.is_empty() or parts.any((name, _) => not expanded.has(name)))
-}
-
-fn Cursor.add_expanded_names(self, edit names: Set<Text>) {
-  claim every name: Text { names.has(name) == ((old names).has(name) or @expands(name)) }
-
-  if @taken is some(takes) { takes.add_expanded_names(edit names) }
-  if @exclusive is some(loans) { loans.add_expanded_names(edit names) }
-  if @shared is some(loans) { loans.add_expanded_names(edit names) }
-}

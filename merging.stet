@@ -2,6 +2,38 @@
 
 part of movable_parts
 
+// Returns the takes, the exclusive loans and the shared loans that a join leaves.
+fn PartMap.merge_holds(self, other: PartMap<Tag>) -> (Takes<Tag>, Loans<Tag>, Loans<Tag>) {
+  proved require @can_join(other)
+    and @has_same_values_in_any_order(other)
+    and other.past.is_prefix_of(@past)
+
+  proof {
+    @takes_can_be_merged(self)
+    @takes_can_be_merged(other)
+  }
+
+  taken = merge_takes(@taken, other.taken, @declared.shapes(), 0, proof_only([]), @past)
+  exclusive = merge_loans(@exclusive, other.exclusive)
+  var shared = merge_loans(@shared, other.shared)
+  spec ever_shared = shared
+
+  // A loan that's been upgraded on just one branch is now in both trees, and stays exclusive.
+  shared.subtract(exclusive)
+  proof {
+    @shapes_decide_paths(other)
+    @merged_loans_are_loans(other, exclusive, :exclusive)
+    @merged_loans_are_loans(other, ever_shared, :shared)
+    @upgrades_are_merged(other, exclusive, ever_shared, shared)
+    @merged_holds_are_apart(other, taken, exclusive, ever_shared, shared)
+    prove every path: List<Text> { is_sound_at(taken, @declared.shapes(), [], @past, path) } by {
+      takes_by_path(taken, @declared.shapes(), [], @past, path)
+    }
+  }
+
+  (taken, exclusive, shared)
+}
+
 // What holds a smallest part after a join, given what held it on each branch.
 fn merge_take<Tag: Owned + Copy>(ours: Take<Tag>?, theirs: Take<Tag>?) -> Take<Tag>? {
   if ours is some(a) and theirs is some(b) {

@@ -5,7 +5,8 @@
 
 pub module
 
-part listing, loans, merging, points, refusal, terms, proofs/listing, proofs/merging, proofs/points
+part joining, listing, loans, merging, points, refusal, terms
+part proofs/joining, proofs/listing, proofs/merging
 
 import ./marks { Marks, includes, overlap }
 import ./core/declared { Declared }

@@ -1,4 +1,4 @@
-// Lemmas for the claims in listing.stet.
+// Terms and lemmas for the claims in listing.stet.
 
 part of movable_parts
 
@@ -263,71 +263,6 @@ proof fn Cursor.parts_list_whole(self, parts: Parts, entries: [Entry]) {
   }
 
   if @path.is_empty() or not parts.is_empty() { @parts_have_the_smallest(parts) }
-}
-
-// Whether any of the cursor's trees has one of its own for this part.
-spec fn Cursor.expands(self, name: Text) -> Bool {
-  @map.taken.expands(@path, name)
-    or @map.exclusive.expands(@path, name)
-    or @map.shared.expands(@path, name)
-}
-
-// A part that isn't expanded is held by whatever marks the whole.
-proof fn Cursor.unexpanded_part_is_alike(self, name: Text) {
-  require not @expands(name)
-  claim every inner: List<Text> {
-    if (@path + [name]).is_prefix_of(inner) {
-      @map.status_of_solid(inner) == @map.status_of_solid(@path)
-    }
-  } by {
-    // The same is so in each of the three trees.
-    @map.taken.covers_unexpanded_alike(@path, inner)
-    @map.exclusive.covers_unexpanded_alike(@path, inner)
-    @map.shared.covers_unexpanded_alike(@path, inner)
-  }
-}
-
-proof fn Cursor.compares_part_by_part(self, other: Cursor<Tag>, parts: Parts) {
-  spec is_alike = @map.status_of_solid(@path) == other.map.status_of_solid(@path)
-
-  require @has_parts(parts) and @path == other.path and @map.paths_fit_in_lists()
-
-  claim every name, _ in parts {
-    if not @expands(name) and not other.expands(name) {
-      @map.has_same_statuses(other.map, @path + [name]) == is_alike
-    }
-  } by {
-    @leads_to_part(parts, name)
-    @unexpanded_part_is_alike(name)
-    other.unexpanded_part_is_alike(name)
-    spec smallest = extended_to_solid(@map.declared.shapes(), @path + [name])
-    @map.has_a_smallest_part(@path + [name])
-    prove @map.is_solid(smallest)
-      and (@map.status_of_solid(smallest) == other.map.status_of_solid(smallest)) == is_alike
-  }
-
-  claim @map.has_same_statuses(other.map, @path)
-    == if parts.is_empty() {
-      is_alike
-    } else {
-      every name, _ in parts { @map.has_same_statuses(other.map, @path + [name]) }
-    }
-
-  if parts.is_empty() {
-    prove every inner: List<Text> {
-      if @path.is_prefix_of(inner) and @map.is_solid(inner) { inner == @path }
-    } by {
-      if inner.size > @path.size {
-        shape.leads_through_part(@map.declared.shapes(), @path, parts, inner)
-      }
-    }
-
-    prove if @path.is_empty() {
-      @map.status_of_solid([]) is :present and other.map.status_of_solid([]) is :present
-    }
-  } else {
-    @parts_have_the_smallest(parts)
-  }
 }
 
 proof fn PartMap.found_take_is_in_force(self, path: [Text], hold: Take<Tag>) {

@@ -1,4 +1,4 @@
-// Lemmas for the claims in points.stet.
+// Terms and lemmas for the claims in joining.stet.
 
 part of movable_parts
 
@@ -15,19 +15,6 @@ proof fn PartMap.clear_is_complete(self, path: [Text]) {
   spec marked = @taken.marked_path(path)
   @taken.marked_path_fits(path, 1 << 48)
   if marked.is_prefix_of(path) { @taken.covers_inside(marked, path) }
-}
-
-proof fn PartMap.shapes_decide_paths(self, other: PartMap<Tag>) {
-  require @has_same_values_in_any_order(other)
-  claim every path: List<Text> { @is_declared(path) == other.is_declared(path) }
-}
-
-// The takes of a map or its point are what `merge_takes` asks for.
-proof fn PartMap.takes_can_be_merged(self, branch: PartMap<Tag>) {
-  require @has_same_values_in_any_order(branch) and branch.past.is_prefix_of(@past)
-  claim are_sound(branch.taken, @declared.shapes(), [], @past)
-
-  takes_by_level(branch.taken, @declared.shapes(), [], @past, 1 << 48)
 }
 
 // Nothing is missing on this branch from a part that's lent on either.
@@ -106,128 +93,6 @@ proof fn PartMap.cause_decides_clash(
   }
 }
 
-// Whether these are the loans of either of two branches, on one path.
-spec fn PartMap.are_loans_of_either(
-  self,
-  other: PartMap<Tag>,
-  loans: [Frozen<Operation<Tag>>],
-  path: [Text],
-  mode: Mode,
-) -> Bool {
-  are_loans(loans, path, mode, @past)
-    and has_each_once(loans, @loans_on(path, mode), other.loans_on(path, mode))
-    and loans.is_empty()
-      == (@loans_on(path, mode).is_empty() and other.loans_on(path, mode).is_empty())
-}
-
-proof fn PartMap.merged_loans_are_loans(self, other: PartMap<Tag>, merged: Loans<Tag>, mode: Mode) {
-  require other.past.is_prefix_of(@past)
-  require every path: List<Text> {
-    is_union(merged.at(path), @loans_on(path, mode), other.loans_on(path, mode))
-  }
-
-  claim every path: List<Text> { @are_loans_of_either(other, merged.at(path), path, mode) } by {
-    union_of_loans(
-      merged.at(path),
-      @loans_on(path, mode),
-      other.loans_on(path, mode),
-      path,
-      mode,
-      @past,
-    )
-  }
-}
-
-proof fn union_of_loans<Tag: Owned + Copy>(
-  merged: [Frozen<Operation<Tag>>],
-  ours: [Frozen<Operation<Tag>>],
-  theirs: [Frozen<Operation<Tag>>],
-  path: [Text],
-  mode: Mode,
-  past: [Operation<Tag>],
-) {
-  require is_union(merged, ours, theirs)
-    and are_loans(ours, path, mode, past)
-    and are_loans(theirs, path, mode, past)
-  claim are_loans(merged, path, mode, past) and has_each_once(merged, ours, theirs)
-  claim merged.is_empty() == (ours.is_empty() and theirs.is_empty())
-}
-
-// A shared loan that's dropped, because its path has an exclusive one, is that very loan.
-proof fn PartMap.upgrades_are_merged(
-  self,
-  other: PartMap<Tag>,
-  exclusive: Loans<Tag>,
-  ever_shared: Loans<Tag>,
-  shared: Loans<Tag>,
-) {
-  require @admits_loans_of(other) and other.admits_loans_of(self) and other.past.is_prefix_of(@past)
-  require every path: List<Text> {
-    @are_loans_of_either(other, exclusive.at(path), path, :exclusive)
-  }
-
-  require every path: List<Text> {
-    @are_loans_of_either(other, ever_shared.at(path), path, :shared)
-  }
-
-  require shared.is_difference_of(ever_shared, exclusive)
-
-  claim every path: List<Text> {
-    @are_joined_loans(other, path, exclusive.at(path), shared.at(path))
-  } by {
-    // The loan may have been upgraded on either branch.
-    @overlaps_only_itself(other, path, path, :shared)
-    other.overlaps_only_itself(self, path, path, :shared)
-  }
-}
-
-// If two branches can be joined, their merged takes and loans don't get in each other's way.
-proof fn PartMap.merged_holds_are_apart(
-  self,
-  other: PartMap<Tag>,
-  taken: Takes<Tag>,
-  exclusive: Loans<Tag>,
-  ever_shared: Loans<Tag>,
-  shared: Loans<Tag>,
-) {
-  require @admits_loans_of(other) and other.admits_loans_of(self)
-  require is_merge(taken, @taken, other.taken, @declared.shapes())
-  require every path: List<Text> {
-    @are_loans_of_either(other, exclusive.at(path), path, :exclusive)
-  }
-
-  require every path: List<Text> {
-    @are_loans_of_either(other, ever_shared.at(path), path, :shared)
-  }
-
-  require shared.is_difference_of(ever_shared, exclusive)
-
-  claim every lent: List<Text>, near: List<Text> {
-    if exclusive.at(lent).size > 0 and overlap(lent, near) {
-      shared.at(near).is_empty() and exclusive.at(near).size == if near == lent { 1 } else { 0 }
-    }
-  } by {
-    @overlaps_only_itself(other, lent, near, :shared)
-    @overlaps_only_itself(other, lent, near, :exclusive)
-    other.overlaps_only_itself(self, lent, near, :shared)
-    other.overlaps_only_itself(self, lent, near, :exclusive)
-    prove if exclusive.at(lent).size > 1 {
-      exclusive.at(lent)[0].number == exclusive.at(lent)[1].number
-    }
-  }
-
-  claim every lent: List<Text>, inner: List<Text> {
-    if lent.is_prefix_of(inner) and taken.cover(inner) is not none {
-      shared.at(lent).is_empty() and exclusive.at(lent).is_empty()
-    }
-  } by {
-    spec mode = if shared.at(lent).is_empty() { Mode.exclusive } else { Mode.shared }
-    @has_what_either_lent(other, lent, mode)
-    other.has_what_either_lent(self, lent, mode)
-    taken.covers_nothing_that_is_clear(lent, inner)
-  }
-}
-
 proof fn PartMap.allows_what_both_did(self, ours: PartMap<Tag>, theirs: PartMap<Tag>) {
   require @has_same_values(ours) and @has_same_values_in_any_order(theirs)
   require is_merge(@taken, ours.taken, theirs.taken, @declared.shapes())
@@ -260,6 +125,71 @@ proof fn PartMap.allows_what_both_did(self, ours: PartMap<Tag>, theirs: PartMap<
       ours.clear_is_complete(path)
       theirs.clear_is_complete(path)
     }
+  }
+}
+
+// Whether any of the cursor's trees has one of its own for this part.
+spec fn Cursor.expands(self, name: Text) -> Bool {
+  @map.taken.expands(@path, name)
+    or @map.exclusive.expands(@path, name)
+    or @map.shared.expands(@path, name)
+}
+
+// A part that isn't expanded is held by whatever marks the whole.
+proof fn Cursor.unexpanded_part_is_alike(self, name: Text) {
+  require not @expands(name)
+  claim every inner: List<Text> {
+    if (@path + [name]).is_prefix_of(inner) {
+      @map.status_of_solid(inner) == @map.status_of_solid(@path)
+    }
+  } by {
+    // The same is so in each of the three trees.
+    @map.taken.covers_unexpanded_alike(@path, inner)
+    @map.exclusive.covers_unexpanded_alike(@path, inner)
+    @map.shared.covers_unexpanded_alike(@path, inner)
+  }
+}
+
+proof fn Cursor.compares_part_by_part(self, other: Cursor<Tag>, parts: Parts) {
+  spec is_alike = @map.status_of_solid(@path) == other.map.status_of_solid(@path)
+
+  require @has_parts(parts) and @path == other.path and @map.paths_fit_in_lists()
+
+  claim every name, _ in parts {
+    if not @expands(name) and not other.expands(name) {
+      @map.has_same_statuses(other.map, @path + [name]) == is_alike
+    }
+  } by {
+    @leads_to_part(parts, name)
+    @unexpanded_part_is_alike(name)
+    other.unexpanded_part_is_alike(name)
+    spec smallest = extended_to_solid(@map.declared.shapes(), @path + [name])
+    @map.has_a_smallest_part(@path + [name])
+    prove @map.is_solid(smallest)
+      and (@map.status_of_solid(smallest) == other.map.status_of_solid(smallest)) == is_alike
+  }
+
+  claim @map.has_same_statuses(other.map, @path)
+    == if parts.is_empty() {
+      is_alike
+    } else {
+      every name, _ in parts { @map.has_same_statuses(other.map, @path + [name]) }
+    }
+
+  if parts.is_empty() {
+    prove every inner: List<Text> {
+      if @path.is_prefix_of(inner) and @map.is_solid(inner) { inner == @path }
+    } by {
+      if inner.size > @path.size {
+        shape.leads_through_part(@map.declared.shapes(), @path, parts, inner)
+      }
+    }
+
+    prove if @path.is_empty() {
+      @map.status_of_solid([]) is :present and other.map.status_of_solid([]) is :present
+    }
+  } else {
+    @parts_have_the_smallest(parts)
   }
 }
 
