@@ -3,6 +3,10 @@
 
 part of movable_parts
 
+// A join's answer counts a path's loans no higher than this, so that a checker's loop ends even if
+// every round adds a loan.
+const most_loans_counted = 2
+
 // Makes the map stand for having come by either of two branches: its present state, or a point,
 // which stays as it was. Returns whether any smallest part's status now differs from its status at
 // the point, or the map had more loans on a path where the point has fewer than two. A checker
@@ -34,13 +38,14 @@ pub fn PartMap.join(edit self, number: Int) -> ignorable Bool fails JoinFailure<
     fail if a.number < b.number { JoinFailure.clash(a, b) } else { JoinFailure.clash(b, a) }
   }
 
-  has_more_loans = @has_more_loans_than(point)
+  // Loans are counted before the merge, so that one that just replaces another is no change.
+  has_more_loans = @has_more_loans_up_to_two(point)
   (taken, exclusive, shared) = @merge_holds(point)
   @taken = taken
   @exclusive = exclusive
   @shared = shared
   proof @allows_what_both_did(old self, point)
-  has_more_loans or @cursor([]).differs_from(point.cursor([]), @declared.shapes())
+  has_more_loans or @cursor([]).has_other_statuses_than(point.cursor([]), @declared.shapes())
 }
 
 // Returns the oldest declaration that just one of two branches has.
@@ -92,7 +97,7 @@ fn PartMap.find_clash(self, other: PartMap<Tag>) -> (Operation<Tag>, Operation<T
 }
 
 // Says whether there's a path on which a point has fewer than two loans, and this map has more.
-fn PartMap.has_more_loans_than(self, point: PartMap<Tag>) -> Bool {
+fn PartMap.has_more_loans_up_to_two(self, point: PartMap<Tag>) -> Bool {
   claim result == @has_gained_loans(point)
 
   // A path's loans are all in one mode.
@@ -119,7 +124,7 @@ fn outnumbers<Tag: Owned + Copy>(
   }
 
   before = (shared?.here.size else 0) + (exclusive?.here.size else 0)
-  if before < 2 and loans.here.size > before { return true }
+  if before < most_loans_counted and loans.here.size > before { return true }
   for name, part in loans.parts {
     invariant every path: List<Text> {
       if path.size > 0 and not _rest.has(path[0]) {
@@ -136,7 +141,7 @@ fn outnumbers<Tag: Owned + Copy>(
 
 // Says whether any smallest part of the cursor's part has another status in a second map. Both
 // cursors are at the same part, which has these parts.
-fn Cursor.differs_from(self, other: Cursor<Tag>, parts: Parts) -> Bool {
+fn Cursor.has_other_statuses_than(self, other: Cursor<Tag>, parts: Parts) -> Bool {
   proved require @has_parts(parts) and @path == other.path
   claim if @map.paths_fit_in_lists() { result == not @map.has_same_statuses(other.map, @path) }
 
@@ -152,7 +157,7 @@ fn Cursor.differs_from(self, other: Cursor<Tag>, parts: Parts) -> Bool {
 
     inner = parts_of_held(parts, name)
     proof @leads_to_part(parts, name)
-    if @enter(name).differs_from(other.enter(name), inner) { return true }
+    if @enter(name).has_other_statuses_than(other.enter(name), inner) { return true }
   }
 
   proof if @map.paths_fit_in_lists() { @compares_part_by_part(other, parts) }

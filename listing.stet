@@ -102,22 +102,6 @@ pub fn PartMap.holds(self, path: [Text] = []) -> List<Operation<Tag>> fails Mist
   kept.map(hold => hold.value)
 }
 
-// Puts operations in order, with each one just once.
-fn oldest_first<Tag: Owned + Copy>(
-  take holds: List<Frozen<Operation<Tag>>>,
-) -> List<Frozen<Operation<Tag>>> {
-  claim result.strictly_sorted((a, b) => a.number < b.number)
-  claim every hold in result { includes(old holds, hold) }
-  claim every hold in old holds {
-    any kept in result { kept.number == hold.number }
-  }
-
-  holds.sort_by_int(hold => hold.number)
-  proof dedup_keeps_each_number(holds)
-  holds.dedup_by(hold => hold.number)
-  holds
-}
-
 // One part's place in each of a map's trees, or none where nothing of that kind holds any of it.
 type Cursor<Tag: Owned + Copy> {
   taken: read Takes<Tag>?,

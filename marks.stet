@@ -307,6 +307,13 @@ fn Marks.expand(edit self, declared: Parts) {
   self = Marks { here: [], parts }
 }
 
+// Returns the parts of a part that a tree has a branch for, given those of the whole.
+pub fn parts_of_held(declared: Parts, name: Text) -> read Parts {
+  from declared
+
+  (declared.get(name) else panic("only declared parts are held")).parts.value
+}
+
 // Whether two paths are the same, or one is an ancestor of the other.
 pub spec fn overlap(a: [Text], b: [Text]) -> Bool { a.is_prefix_of(b) or b.is_prefix_of(a) }
 

@@ -153,13 +153,6 @@ fn is_marked_by<Tag: Owned + Copy>(takes: Takes<Tag>, hold: Take<Tag>) -> Bool {
     and mark.is_maybe == hold.is_maybe
 }
 
-// Returns the parts of a part that a tree of holds has a branch for.
-fn parts_of_held(declared: Parts, name: Text) -> read Parts {
-  from declared
-
-  (declared.get(name) else panic("only declared parts are held")).parts.value
-}
-
 // Returns each loan that's out on either branch, once.
 fn merge_loans<Tag: Owned + Copy>(ours: Loans<Tag>, theirs: Loans<Tag>) -> Loans<Tag> {
   claim every path: List<Text> { is_union(result.at(path), ours.at(path), theirs.at(path)) }

@@ -6,9 +6,9 @@
 pub module
 
 part joining, listing, loans, merging, points, refusal, terms
-part proofs/joining, proofs/listing, proofs/merging
+part proofs/joining, proofs/listing, proofs/merging, proofs/movable_parts
 
-import ./marks { Marks, includes, overlap }
+import ./marks { Marks, includes, overlap, parts_of_held }
 import ./core/declared { Declared }
 import ./core/shape {
   Parts, extended_to_solid, forks_in_order, has_parts_at, is_before, leads_earlier, leads_somewhere,
@@ -325,4 +325,20 @@ fn PartMap.next_operation(
   operation = Operation { number: @last_number, action, path, tag }
   @past = proof_only(@past + [operation])
   operation
+}
+
+// Puts operations in order, with each one just once.
+fn oldest_first<Tag: Owned + Copy>(
+  take holds: List<Frozen<Operation<Tag>>>,
+) -> List<Frozen<Operation<Tag>>> {
+  claim result.strictly_sorted((a, b) => a.number < b.number)
+  claim every hold in result { includes(old holds, hold) }
+  claim every hold in old holds {
+    any kept in result { kept.number == hold.number }
+  }
+
+  holds.sort_by_int(hold => hold.number)
+  proof dedup_keeps_each_number(holds)
+  holds.dedup_by(hold => hold.number)
+  holds
 }

@@ -301,19 +301,3 @@ proof fn PartMap.hold_blocks_take(self, path: [Text], operation: Operation<Tag>)
     if marked.is_prefix_of(path) { @taken.covers_inside(marked, path) }
   }
 }
-
-proof fn dedup_keeps_each_number<Tag: Owned + Copy>(holds: [Frozen<Operation<Tag>>]) {
-  spec kept = holds.deduped_by(hold => hold.number)
-
-  require holds.sorted((a, b) => a.number < b.number)
-
-  claim kept.strictly_sorted((a, b) => a.number < b.number)
-  claim every hold in kept { includes(holds, hold) }
-  claim every hold in holds {
-    any other in kept { other.number == hold.number }
-  }
-
-  claim holds.size == 0 or kept[kept.size - 1].number == holds[holds.size - 1].number
-
-  if holds.size > 0 { dedup_keeps_each_number(holds[..holds.size - 1]) }
-}
