@@ -145,7 +145,7 @@ Where the proofs stop:
 - They don't say that a checker finds every error. The loop shown above can stop too soon if it starts with two or more loans on one path.
 - "Exactly when it could on both branches" isn't true of returns and upgrades. After a join, a loan that one branch returned can still be upgraded or returned, and a loan from one branch can block the upgrade of a loan from the other.
 - They're about calls that return or fail, so they don't rule out a panic (see below), and they set no limit on time or memory.
-- They're only for the types of tag that this project uses: Int and Text for every call, and the demo's record for some. The rules about several calls (proved.stet), such as those on siblings, refilling a whole, repeating a refused return and the answers after going back, are for Text alone.
+- They're only for the types of tag that this project uses: Int and Text for every call, and the demo's record for some. The rules about several calls (laws.stet), such as those on siblings, refilling a whole, repeating a refused return and the answers after going back, are for Text alone.
 - Those about refilling a whole, the statuses that `status` and `entries` give, and a join's answer suppose that no shape is more than 2^48 levels deep. No memory could hold one that is.
 
 ## What's checked at run time

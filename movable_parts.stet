@@ -6,7 +6,7 @@
 pub module
 
 part joining, listing, loans, merging, points, refusal, terms
-part proofs/joining, proofs/listing, proofs/merging, proofs/movable_parts
+part lemmas/joining, lemmas/listing, lemmas/merging, lemmas/movable_parts
 
 import ./marks { Marks, includes, overlap, parts_of_held }
 import ./core/declared { Declared }
