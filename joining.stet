@@ -116,7 +116,7 @@ fn outnumbers<Tag: Owned + Copy>(
   }
 
   claim every depth: Size {
-    if result and loans.fits_in(depth) and depth <= 1 << 48 {
+    if result and loans.fits_in(depth) and depth <= max_list_size {
       any path: List<Text> {
         path.size <= depth and outnumbers_at(loans, shared, exclusive, path)
       }

@@ -111,7 +111,7 @@ type Cursor<Tag: Owned + Copy> {
   map: ProofOnly<PartMap<Tag>>,
   path: ProofOnly<List<Text>>,
 }
-  claim are_names(@path)
+  claim has_real_names(@path)
   claim identical(@taken, @map.taken.within(@path))
   claim identical(@exclusive, @map.exclusive.within(@path))
   claim identical(@shared, @map.shared.within(@path))

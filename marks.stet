@@ -7,6 +7,7 @@
 // have to prove that again for its own tags.
 
 import ./core/peak { Peak }
+import ./core/real_paths { max_list_size }
 import ./core/shape { Parts, leads_somewhere }
 
 pub type Marks<Mark: Owned + Copy> {
@@ -485,7 +486,7 @@ pub spec fn Marks.is_on_a_path(self, path: [Text], mark: Mark, depth: Int) -> Bo
 }
 
 pub proof fn Marks.overlapping_has_a_path(self, path: [Text], mark: Mark, depth: Int) {
-  require @has_overlapping(path, mark) and @fits_in(depth) and 0 <= depth <= 1 << 48
+  require @has_overlapping(path, mark) and @fits_in(depth) and 0 <= depth <= max_list_size
   claim @is_on_a_path(path, mark, depth)
 
   if not includes(@here, mark) {

@@ -100,7 +100,7 @@ fn assemble<Tag: Owned + Copy>(
   path: ProofOnly<List<Text>>,
   past: ProofOnly<List<Operation<Tag>>>,
 ) -> Takes<Tag> {
-  proved require depth == path.size and depth <= 1 << 48
+  proved require depth == path.size and depth <= max_list_size
   proved require if others is some(hold) { is_take_of(hold.operation.value, path, past) }
   proved require every name, part in parts {
     declared.get(name) is some(shape)

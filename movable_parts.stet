@@ -10,6 +10,7 @@ part lemmas/joining, lemmas/listing, lemmas/merging, lemmas/movable_parts
 
 import ./marks { Marks, includes, overlap, parts_of_held }
 import ./core/declared { Declared }
+import ./core/real_paths { has_real_names, is_real_path, max_list_size }
 import ./core/shape {
   Parts, extended_to_solid, forks_in_order, has_parts_at, is_before, leads_earlier, leads_somewhere,
   leads_to_solid, name_text, parts_at,
@@ -66,9 +67,10 @@ pub type PartMap<Tag: Owned + Copy> {
   }
   // No part is missing because of two takes.
   claim @taken.never_nests()
-  // Each hold is on a path that a list can hold, so the claims here about every path reach them
-  // all.
-  claim @taken.fits_in(1 << 48) and @exclusive.fits_in(1 << 48) and @shared.fits_in(1 << 48)
+  // Each hold is on a real path, so the claims here about every path reach them all.
+  claim @taken.fits_in(max_list_size)
+    and @exclusive.fits_in(max_list_size)
+    and @shared.fits_in(max_list_size)
   claim every name: Text {
     @declared.shapes().has(name) == @declared.records().has(name)
   }

@@ -578,7 +578,10 @@ pub spec fn PartMap.has_gained_loans(self, point: PartMap<Tag>) -> Bool {
   }
 }
 
-// A proof can imagine a shape that's deeper than any list is long, though no memory could hold one.
+// Whether each declared part has a smallest part on a real path (see core/real_paths.stet). That's
+// so of any map that a program could hold.
 pub spec fn PartMap.paths_fit_in_lists(self) -> Bool {
-  every path: List<Text> { extended_to_solid(@declared.shapes(), path).size <= 1 << 48 }
+  every path: List<Text> {
+    extended_to_solid(@declared.shapes(), path).size <= max_list_size
+  }
 }

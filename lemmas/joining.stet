@@ -3,7 +3,7 @@
 part of movable_parts
 
 proof fn PartMap.clear_is_complete(self, path: [Text]) {
-  require @is_declared(path) and path.size <= 1 << 48 and are_names(path)
+  require @is_declared(path) and is_real_path(path)
   claim @taken.is_clear(path) == @is_complete(path)
 
   prove every inner: List<Text> {
@@ -13,13 +13,13 @@ proof fn PartMap.clear_is_complete(self, path: [Text]) {
   }
 
   spec marked = @taken.marked_path(path)
-  @taken.marked_path_fits(path, 1 << 48)
+  @taken.marked_path_fits(path, max_list_size)
   if marked.is_prefix_of(path) { @taken.covers_inside(marked, path) }
 }
 
 // Nothing is missing on this branch from a part that's lent on either.
 proof fn PartMap.has_what_either_lent(self, other: PartMap<Tag>, lent: [Text], mode: Mode) {
-  require @admits_loans_of(other) and lent.size <= 1 << 48 and are_names(lent)
+  require @admits_loans_of(other) and is_real_path(lent)
   claim if @loans_on(lent, mode).size + other.loans_on(lent, mode).size > 0 {
     @is_declared(lent) and @taken.is_clear(lent)
   }
@@ -39,7 +39,7 @@ proof fn PartMap.overlaps_only_itself(
   mode: Mode,
 ) {
   require @admits_loans_of(other)
-  require lent.size <= 1 << 48 and are_names(lent) and near.size <= 1 << 48 and are_names(near)
+  require is_real_path(lent) and is_real_path(near)
   claim if overlap(lent, near) and @exclusive.at(lent).first() is some(ours) {
     (near == lent or other.loans_on(near, mode).is_empty())
       and every theirs in other.loans_on(near, mode) { theirs.number == ours.number }
@@ -209,9 +209,9 @@ proof fn outnumbers_in_part<Tag: Owned + Copy>(
   exclusive: Loans<Tag>?,
   name: Text,
 ) {
-  require loans.parts.has(name) and are_names([name])
+  require loans.parts.has(name) and is_real_path([name])
   claim every inner: List<Text> {
-    if inner.size < 1 << 48
+    if inner.size < max_list_size
         and outnumbers_at(
           loans.parts[name],
           shared?.parts.get(name),

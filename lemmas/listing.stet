@@ -2,15 +2,10 @@
 
 part of movable_parts
 
-// A proof's texts may be any bytes, but claims about every path only cover those of real texts.
-spec fn are_names(path: [Text]) -> Bool {
-  every name in path { name.size <= 1 << 48 and is_utf8(name) }
-}
-
 // Whether these are the parts of the cursor's part.
 spec fn Cursor.has_parts(self, parts: Parts) -> Bool {
   has_parts_at(@map.declared.shapes(), @path, parts)
-    and if @map.paths_fit_in_lists() { @path.size <= 1 << 48 }
+    and if @map.paths_fit_in_lists() { @path.size <= max_list_size }
 }
 
 // Whether a trail, which has its innermost name first, leads down through declared parts.
@@ -28,7 +23,7 @@ spec fn PartMap.is_mixed_along(self, whole: [Text], trail: [Text]) -> Bool {
 proof fn Cursor.leads_to_part(self, parts: Parts, name: Text) {
   require @has_parts(parts) and parts.has(name)
   claim has_parts_at(@map.declared.shapes(), @path + [name], parts[name].parts.value)
-  claim if @map.paths_fit_in_lists() { @path.size < 1 << 48 }
+  claim if @map.paths_fit_in_lists() { @path.size < max_list_size }
 
   shape.leads_to_part(@map.declared.shapes(), @path, parts, name)
 }
@@ -41,8 +36,8 @@ spec fn PartMap.is_only(self, whole: [Text], status: Status) -> Bool {
 }
 
 proof fn PartMap.part_limits_whole(self, whole: [Text], part: [Text], status: Status) {
-  require whole.is_prefix_of(part) and @is_declared(part) and are_names(part)
-  claim if @paths_fit_in_lists() and part.size <= 1 << 48 and @has_status(part, status) {
+  require whole.is_prefix_of(part) and @is_declared(part)
+  claim if @paths_fit_in_lists() and is_real_path(part) and @has_status(part, status) {
     @is_only(whole, status)
   }
 
@@ -138,8 +133,8 @@ proof fn PartMap.covers_just_some<Tag: Owned + Copy, Mark: Owned + Copy>(
   parts: Parts,
 ) {
   require @paths_fit_in_lists() and has_parts_at(@declared.shapes(), whole, parts)
-  require 0 < whole.size <= 1 << 48 and are_names(whole)
-  require tree.fits_in(1 << 48) and tree.cover(whole) is none
+  require whole.size > 0 and is_real_path(whole)
+  require tree.fits_in(max_list_size) and tree.cover(whole) is none
   require tree.within(whole) is some(marks) and marks.parts.size < parts.size
   require every path: List<Text> {
     if tree.at(path).size > 0 { @is_declared(path) }
@@ -150,7 +145,7 @@ proof fn PartMap.covers_just_some<Tag: Owned + Copy, Mark: Owned + Copy>(
   } by {
     spec marked = tree.marked_path(whole)
     tree.has_marks_within(whole)
-    tree.marked_path_fits(whole, 1 << 48)
+    tree.marked_path_fits(whole, max_list_size)
     if marked.is_prefix_of(whole) { tree.covers_inside(marked, whole) }
 
     // That mark is inside the whole, and covers any smallest part below it.
@@ -183,17 +178,14 @@ proof fn PartMap.covers_just_some<Tag: Owned + Copy, Mark: Owned + Copy>(
 proof fn PartMap.has_a_smallest_part(self, whole: [Text]) {
   spec smallest = extended_to_solid(@declared.shapes(), whole)
 
-  require @paths_fit_in_lists()
-    and @is_declared(whole)
-    and whole.size <= 1 << 48
-    and are_names(whole)
+  require @paths_fit_in_lists() and @is_declared(whole) and is_real_path(whole)
 
-  claim smallest.size <= 1 << 48 and are_names(smallest)
+  claim is_real_path(smallest)
   claim whole.is_prefix_of(smallest) and @is_solid(smallest)
 }
 
 proof fn PartMap.is_held_in_one_way(self, path: List<Text>) {
-  require path.size <= 1 << 48 and are_names(path)
+  require is_real_path(path)
   claim not (@is_lent(path, :exclusive) and @is_lent(path, :shared))
   claim if @taken_by(path) is not none {
     not @is_lent(path, :exclusive) and not @is_lent(path, :shared)
@@ -206,10 +198,7 @@ proof fn PartMap.is_held_in_one_way(self, path: List<Text>) {
 
 // A whole is unlent exactly when none of its smallest parts is lent.
 proof fn PartMap.smallest_loans_decide(self, whole: [Text], mode: Mode) {
-  require @paths_fit_in_lists()
-    and @is_declared(whole)
-    and whole.size <= 1 << 48
-    and are_names(whole)
+  require @paths_fit_in_lists() and @is_declared(whole) and is_real_path(whole)
   claim @is_unlent(whole, mode) == every smallest: List<Text> {
     if whole.is_prefix_of(smallest) and @is_solid(smallest) { not @is_lent(smallest, mode) }
   }
@@ -236,10 +225,7 @@ proof fn PartMap.smallest_loans_decide(self, whole: [Text], mode: Mode) {
 }
 
 proof fn PartMap.status_decides_use(self, whole: [Text]) {
-  require @paths_fit_in_lists()
-    and @is_declared(whole)
-    and whole.size <= 1 << 48
-    and are_names(whole)
+  require @paths_fit_in_lists() and @is_declared(whole) and is_real_path(whole)
   claim @can_take(whole) == @is_all(whole, :present)
   claim if @is_all(whole, :lent(:shared)) { @can_share(whole) and not @can_take(whole) }
   claim if @is_all(whole, :taken)
@@ -269,7 +255,7 @@ proof fn PartMap.found_take_is_in_force(self, path: [Text], hold: Take<Tag>) {
   require @taken.has_overlapping(path, hold)
   claim @is_partly_held_by(path, hold.operation.value) and @has_done(hold.operation.value)
 
-  @taken.overlapping_has_a_path(path, hold, 1 << 48)
+  @taken.overlapping_has_a_path(path, hold, max_list_size)
   prove every held: List<Text> {
     if includes(@taken.at(held), hold) {
       @is_held_by(held, hold.operation.value) and @has_done(hold.operation.value)
@@ -284,14 +270,14 @@ proof fn PartMap.found_loan_is_in_force(self, path: [Text], loan: Frozen<Operati
   claim @is_partly_held_by(path, loan.value) and @has_done(loan.value)
 
   if @exclusive.has_overlapping(path, loan) {
-    @exclusive.overlapping_has_a_path(path, loan, 1 << 48)
+    @exclusive.overlapping_has_a_path(path, loan, max_list_size)
   } else {
-    @shared.overlapping_has_a_path(path, loan, 1 << 48)
+    @shared.overlapping_has_a_path(path, loan, max_list_size)
   }
 }
 
 proof fn PartMap.hold_blocks_take(self, path: [Text], operation: Operation<Tag>) {
-  require @is_partly_held_by(path, operation) and path.size <= 1 << 48 and are_names(path)
+  require @is_partly_held_by(path, operation) and is_real_path(path)
   claim not @can_take(path)
 
   prove every held: List<Text> {

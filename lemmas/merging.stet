@@ -23,8 +23,8 @@ spec fn are_sound<Tag: Owned + Copy>(
   path: [Text],
   past: [Operation<Tag>],
 ) -> Bool {
-  path.size <= 1 << 48
-    and takes.fits_in((1 << 48) - path.size)
+  path.size <= max_list_size
+    and takes.fits_in(max_list_size - path.size)
     and takes.never_nests()
     and are_takes(takes, declared, path, past)
 }
@@ -89,7 +89,7 @@ proof fn takes_by_level<Tag: Owned + Copy>(
   past: [Operation<Tag>],
   depth: Int,
 ) {
-  require takes.fits_in(depth) and 0 <= depth <= 1 << 48
+  require takes.fits_in(depth) and 0 <= depth <= max_list_size
   require every inner: List<Text> {
     if inner.size <= depth { is_sound_at(takes, declared, path, past, inner) }
   }
@@ -151,7 +151,7 @@ proof fn PartMap.takes_can_be_merged(self, branch: PartMap<Tag>) {
   require @has_same_values_in_any_order(branch) and branch.past.is_prefix_of(@past)
   claim are_sound(branch.taken, @declared.shapes(), [], @past)
 
-  takes_by_level(branch.taken, @declared.shapes(), [], @past, 1 << 48)
+  takes_by_level(branch.taken, @declared.shapes(), [], @past, max_list_size)
 }
 
 // Whether these are the loans of either of two branches, on one path.
