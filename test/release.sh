@@ -32,10 +32,19 @@ expect_printed() {
   [ ! -f ../printed ] || [ "$(cat ../printed)" = "$1" ] || complain "expected it to print: $1"
 }
 
-awk '/^```$/ { exit } is_code; /^```stet$/ { is_code = 1 }' "$package/README.md" > src/main.stet
-release "README.md's first example"
+release_example() {
+  awk -v wanted="$1" '/^```$/ { is_code = 0 } is_code; /^```stet$/ { is_code = ++seen == wanted }' \
+    "$package/README.md" > src/main.stet
+  release "README.md's example $1"
+}
+
+release_example 1
 expect_printed "can't take car: car.engine.valve was taken (by Ann)
 present"
+
+release_example 2
+expect_printed "maybe_taken
+lent(shared)"
 
 cat > src/main.stet <<'END'
 import local/movable_parts { PartMap, Shape }
