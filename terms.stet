@@ -271,29 +271,29 @@ pub spec fn PartMap.is_first_other_sharer(
 }
 
 // The mode of the loans on exactly this path, which the map's claims say is the same for them all.
-spec fn PartMap.mode_on(self, path: [Text]) -> Mode {
+pub spec fn PartMap.mode_on(self, path: [Text]) -> Mode {
   if @loans_on(path, :exclusive).is_empty() { :shared } else { :exclusive }
 }
 
 // The loan that a return or an upgrade names: the one on exactly this path with this number, or if
 // there's no number, the newest there.
-spec fn PartMap.named_loan(self, path: [Text], number: Int?) -> Frozen<Operation<Tag>>? {
+pub spec fn PartMap.named_loan(self, path: [Text], number: Int?) -> Frozen<Operation<Tag>>? {
   @loans_on(path, @mode_on(path))[try @named_index(path, number)]
 }
 
 // That loan's place among its path's loans.
-spec fn PartMap.named_index(self, path: [Text], number: Int?) -> Int? {
+pub spec fn PartMap.named_index(self, path: [Text], number: Int?) -> Int? {
   @loans_on(path, @mode_on(path)).find_last_where(loan => number is none or number == loan.number)
 }
 
 // Whether a path has no loan of its own, but an ancestor or a descendant has one that could be the
 // one that was meant.
-spec fn PartMap.is_wrong_path(self, path: [Text], number: Int?) -> Bool {
+pub spec fn PartMap.is_wrong_path(self, path: [Text], number: Int?) -> Bool {
   @is_declared(path) and @loan_count(path) == 0 and @has_overlapping_loan(path, number)
 }
 
 // Whether a refusal blames a loan of another path, which is the one numbered, if one was.
-spec fn PartMap.explains_wrong_path(
+pub spec fn PartMap.explains_wrong_path(
   self,
   refusal: Refusal<Tag>,
   action: Action,
@@ -306,7 +306,7 @@ spec fn PartMap.explains_wrong_path(
 }
 
 // Whether this is the mistake for a return or an upgrade that finds no loan, and none to blame.
-spec fn PartMap.explains_no_loan(
+pub spec fn PartMap.explains_no_loan(
   self,
   mistake: Mistake,
   action: Action,
@@ -327,7 +327,7 @@ spec fn PartMap.explains_no_loan(
 }
 
 // Whether a map has an earlier one's loans, in order, apart from the one that's named.
-spec fn PartMap.has_returned(self, earlier: PartMap<Tag>, path: [Text], number: Int?) -> Bool {
+pub spec fn PartMap.has_returned(self, earlier: PartMap<Tag>, path: [Text], number: Int?) -> Bool {
   mode = earlier.mode_on(path)
   @has_same_loans_except(earlier, path, mode)
     and earlier.named_index(path, number) is some(index)
@@ -335,7 +335,7 @@ spec fn PartMap.has_returned(self, earlier: PartMap<Tag>, path: [Text], number: 
 }
 
 // Whether a map has an earlier one's loans, except that a path's only loan is now exclusive.
-spec fn PartMap.has_upgraded(self, earlier: PartMap<Tag>, path: [Text]) -> Bool {
+pub spec fn PartMap.has_upgraded(self, earlier: PartMap<Tag>, path: [Text]) -> Bool {
   earlier.loans_on(path, :shared) is [was]
     and @loans_on(path, :exclusive) is [now]
     and now.value.is_upgrade_of(was.value)
