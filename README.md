@@ -82,11 +82,11 @@ Your own release only repeats these proofs if a claim of yours rests on them.
 ## What's only tested
 - The wording of messages is tested, and so is the rule that different paths print differently.
 - Tests check that a join only leaves a take split if it has lost parts or its parts differ, and that `entries` gives the very same list after going back.
-- Tests check that the loop above ends, and that within the limit of two loans, it only passes a body if no take or loan would be in the way of a real round. They try every body of up to five calls on a whole and one of its parts (tests/loops.tests). Nothing proves that a checker finds every error, and the demo's is only tested.
+- Tests check that the loop above ends, and that unless it starts with two or more loans on one path, it only passes a body if no take or loan would be in the way of a real round. They try every body of up to five calls on a whole and one of its parts (tests/loops.tests). Nothing proves that a checker finds every error, and the demo's is only tested.
 - Scripts release programs that add the package, with each call, many kinds of tag and both examples above (test/release.sh), or with a claim of their own (slow/release_with_claims.sh, which is run by hand).
 - Tests cover what points cost in memory (tests/memory.tests), very wide, deep and numerous values (test/large.stet), and how the calls' times grow (test/growth.stet).
 
-Besides the proofs, tests/model.tests compares the map with a plain model, on generated shapes and steps, and on every short run and join of a small value.
+Besides the proofs, tests/model.tests compares the map with a plain model, on generated shapes and steps, on every run of four steps on a small value, and on every join of two branches of two steps.
 
 ## Reference
 A name may be any text. A shape keeps its parts in the order given, and making one fails with `RepeatedName` if two have the same name. Two paths *overlap* if they're the same, or one is an ancestor of the other.
@@ -131,7 +131,7 @@ A `Mistake` means that no operation is to blame. It's `unknown_path` or `unknown
 
 After a join:
 - A smallest part that's taken on both branches is taken. If it's missing on just one, or maybe taken on either, it's *maybe taken*. That counts as missing, and a refusal that blames it ends with ", on some branches".
-- A smallest part that's missing on both is held by the older take. A take that so loses parts, or whose parts differ in status, is split like one that's partly refilled.
+- A smallest part that's missing on both is held by the older take. A take that so loses parts, or whose parts differ in status, is treated like one that's partly refilled.
 - A loan that's out on either branch is out, once, with its own number, mode and age. If it's been upgraded on either branch, it's exclusive. So returns and upgrades don't follow what both branches allow. A loan that one branch returned can still be upgraded or returned, and a loan from one branch can block the upgrade of one from the other.
 
 **A join answers true** exactly when either of these holds:
